@@ -1,0 +1,20 @@
+# Notes
+
+## Open questions
+- **Where is the old Python module?** It didn't come with the spec, so this project has a stand-in,
+  written from the spec's words. Its formula, its cuts between equal sizes and its rounding are
+  guesses. If the real one has another formula, the search has to change with it.
+- **Is one sample in a band enough?** It is here, since the error comes from last year's figures. A
+  unit that estimates the error from the survey's own answers would need two in each band.
+- **What about a lodging with no figure for last year?** The list is refused, with the line's number.
+  Leaving the lodging out, or reading a blank as 0, would change the design without anyone knowing.
+
+## Rules that must always hold
+1. Every lodging is in exactly one band.
+2. Lodgings of equal size are in the same band.
+3. The sample counts add up exactly to the budget.
+4. No band is asked for more lodgings than it has, and no band goes unsurveyed.
+5. The new design's error is never worse than the old design's.
+6. Each error that's printed is the Python module's, for the design that it's printed with.
+
+Rules 1 to 4 hold for both designs.
