@@ -1,0 +1,55 @@
+// Reads the list of lodgings from CSV.
+import csv
+
+// Last year's figure, such as guest nights or takings. The upper limit keeps whole figures exact,
+// and their squares far from overflowing.
+pub type Figure = F64 where 0.0 <= it <= 1e15
+
+// A size is a count, such as rooms or beds.
+pub data Lodging { size: Size, figure: Figure }
+
+// The headings of the two columns that are read. Any other column is ignored.
+pub data Columns { size: Str, figure: Str }
+
+pub type ListError =
+  | not_csv(csv.ParseError)
+  | missing_column(Text)
+  | bad_size(line: Int, cell: Text)
+  | bad_figure(line: Int, cell: Text)
+
+pub fn ListError.message(self) -> Text {
+  match self {
+    :not_csv(error) => "line {error.line}: {error.kind.message()}"
+    :missing_column(heading) => "there's no column named \"{heading}\""
+    :bad_size(line, cell) => "line {line}: the size \"{cell}\" isn't a whole number from 0 to 2^56"
+    :bad_figure(line, cell) => "line {line}: the figure \"{cell}\" isn't a number from 0 to 10^15"
+  }
+}
+
+// Returns a lodging for each row. A row that can't be read fails the whole list, since a lodging
+// that was skipped would be in no band.
+pub fn parse(text: Str, columns: Columns) -> List<Lodging> {
+  var reader = csv.named_reader(text, ',') catch e { fail ListError.not_csv(e) }
+  size_at = find_column(reader.names, columns.size)
+  figure_at = find_column(reader.names, columns.figure)
+
+  var lodgings = List<Lodging>()
+  while (reader.next() catch e { fail ListError.not_csv(e) }) {
+    size_cell = reader.row[size_at]
+    figure_cell = reader.row[figure_at]
+    size = parse_size(size_cell) else fail ListError.bad_size(reader.line, size_cell)
+    figure = parse_figure(figure_cell) else fail ListError.bad_figure(reader.line, figure_cell)
+    lodgings.push(Lodging { size, figure })
+  }
+
+  lodgings
+}
+
+fn find_column(headings: [Text], wanted: Str) -> Size {
+  headings.find_where(heading => heading.trim() == wanted)
+    else fail ListError.missing_column(wanted)
+}
+
+fn parse_size(cell: Str) -> Size? { Size.of(try cell.trim().to_int()) }
+
+fn parse_figure(cell: Str) -> Figure? { Figure.of(try cell.trim().to_float()) }

@@ -1,0 +1,27 @@
+fn read_list(text: Str) -> List<Lodging> {
+  parse(text, Columns { size: "size", figure: "last_year" })
+}
+
+test "the columns are found by name, and the others are ignored" {
+  text = "\u{feff}last_year,name, size\r\n310.5,\"Sea, Sun\", 4 \r\n\r\n0,Camp,0\r\n"
+  expect read_list(text) == [Lodging { size: 4, figure: 310.5 }, Lodging { size: 0, figure: 0.0 }]
+}
+
+test "a missing column is named" {
+  expect read_list("size,nights\n1,2\n") fails :missing_column("last_year")
+  expect read_list("") fails :missing_column("size")
+}
+
+test "a size has to be a count" {
+  cell = each("", "-1", "2.5", "ten", "72057594037927937")
+  expect read_list("size,last_year\n1,1\n{cell},1\n") fails :bad_size(3, _)
+}
+
+test "a figure has to be a number in range" {
+  cell = each("", "-99", "n/a", "nan", "inf", "1e16", "\"1,200\"")
+  expect read_list("size,last_year\n1,{cell}\n") fails :bad_figure(2, _)
+}
+
+test "a short row isn't skipped" {
+  expect read_list("size,last_year\n1,1\n2\n") fails :not_csv(csv.ParseError { line: 3, .. })
+}

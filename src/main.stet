@@ -1,0 +1,57 @@
+// size-bands FILE --budget N [--bands N] [--size-column NAME] [--figure-column NAME]
+import cli
+import io
+import system
+import ./lodgings { Columns }
+import ./survey { Count, Survey }
+
+// Chooses size bands and sample counts for a hotel survey, from a CSV list of lodgings.
+data Options {
+  file: cli.File,
+  budget: Count,                      // how many lodgings can be surveyed
+  bands: Count = 4,                   // the most bands to use
+  size_column: Text = "size",         // the column that has each lodging's size
+  figure_column: Text = "last_year",  // the column that has last year's figure
+}
+
+Options is cli.Cli {
+  file as "FILE", size_column as "--size-column NAME", figure_column as "--figure-column NAME"
+}
+
+// The ways that a run can fail. Each one holds the message for the user.
+type Failure = bad_input(Text) | write_failed(Text)
+
+fn read_survey(options: Options) -> Survey {
+  text = io.read_text(options.file.path()) catch e { fail Failure.bad_input("{e}") }
+  columns = Columns { size: options.size_column, figure: options.figure_column }
+  listed = lodgings.parse(text, columns) catch e { fail Failure.bad_input(e.message()) }
+  count = listed.size
+
+  Survey.of(listed, options.budget, options.bands) else fail Failure.bad_input(
+    "the budget is {options.budget}, but the list has {count.with_noun("lodging", "lodgings")}"
+  )
+}
+
+fn run(options: Options) {
+  request = read_survey(options)
+  io.write_stdout("Surveying {request.budget} of {request.lodgings.size} lodgings.\n") catch e {
+    fail Failure.write_failed("the output is incomplete: {e}")
+  }
+}
+
+// Prints the message on standard error, with any control characters escaped, and returns the code.
+fn report_error(exit_code: u8, message: Str) -> u8 {
+  io.report(exit_code, "size-bands: {system.unquoted_line(message)}")
+}
+
+fn main() -> u8 {
+  options = cli.read<Options>("size-bands") catch e { return cli.report(e) }
+  run(options) catch failure {
+    return match failure {
+      :bad_input(message) => report_error(2, message)
+      :write_failed(message) => report_error(3, message)
+    }
+  }
+
+  0
+}

@@ -1,0 +1,61 @@
+// These tests run the real main on a simulated machine.
+import server/scenarios { CommandResult, run_command }
+
+const island = """
+  name,size,last_year
+  Anchor,2,100
+  Breeze,2,120
+  Coral,4,200
+  Dune,6,260
+  Egret,10,500
+  Fern,12,640
+  Grand,200,20000
+  Horizon,450,61000
+  """
+
+fn with_tool(scene: fn()) {
+  files = [
+    ("island.csv", island),
+    ("empty.csv", "size,last_year\n"),
+    ("blank.csv", "size,last_year\n3,90\n5,\n"),
+    ("ragged.csv", "size,last_year\n3,90\n5\n"),
+    ("beds.csv", "beds,nights\n3,90\n5.5,70\n"),
+  ]
+
+  scenarios.run(main, autostart: false, files: files.map(x => (x.0, x.1.bytes)), scene)
+}
+
+fn refusal(message: Str) -> CommandResult {
+  CommandResult { exit_code: 2, stderr: "size-bands: {message}\n" }
+}
+
+test "the list is read" with scenarios {
+  with_tool(() => {
+    expect run_command("island.csv --budget 4").stdout == "Surveying 4 of 8 lodgings.\n"
+  })
+}
+
+test "a list that can't be used is refused, with the reason" with scenarios {
+  with_tool(() => {
+    expect run_command("x --budget 1") == refusal(`"x": no such file or folder`)
+    expect run_command("beds.csv --budget 1") == refusal(`there's no column named "size"`)
+    expect run_command("beds.csv --budget 1 --size-column beds --figure-column nights")
+      == refusal(`line 3: the size "5.5" isn't a whole number from 0 to 2^56`)
+    expect run_command("blank.csv --budget 1")
+      == refusal(`line 3: the figure "" isn't a number from 0 to 10^15`)
+    expect run_command("ragged.csv --budget 1")
+      == refusal("line 3: a row has a different number of cells than the header")
+  })
+}
+
+test "a budget that can't be spent is refused" with scenarios {
+  with_tool(() => {
+    expect run_command("island.csv --budget 9")
+      == refusal("the budget is 9, but the list has 8 lodgings")
+    expect run_command("empty.csv --budget 1")
+      == refusal("the budget is 1, but the list has 0 lodgings")
+    expect run_command("island.csv --budget 0").exit_code == 2
+    expect run_command("island.csv --budget 4 --bands 0").exit_code == 2
+    expect run_command("island.csv").exit_code == 2
+  })
+}

@@ -1,0 +1,24 @@
+// What a design is made for: the lodgings, and how many of them can be surveyed.
+import ./lodgings { Lodging }
+
+pub type Count = Int where it >= 1, "has to be at least 1"
+
+pub type Survey {
+  pub readonly lodgings: List<Lodging>,
+  pub readonly budget: Count,
+  pub readonly max_bands: Count,
+} where max_bands <= budget and budget <= lodgings.size
+
+// Returns none if the budget is more than there are lodgings, since no design could spend it.
+// Every band needs a sample, so a small budget allows fewer bands than were asked for.
+pub fn Survey.of(take lodgings: List<Lodging>, budget: Count, bands: Count) -> Survey? {
+  claim (result is none) == (budget > old lodgings.size)
+  claim if result is some(survey) {
+    identical(survey.lodgings, old lodgings)
+      and survey.budget == budget
+      and survey.max_bands == min(bands, budget)
+  }
+
+  if budget > lodgings.size { return none }
+  Survey { lodgings, budget, max_bands: min(bands, budget) }
+}
