@@ -1,0 +1,1 @@
+# files: python/hotel_survey.py
