@@ -1,8 +1,11 @@
 // size-bands FILE --budget N [--bands N] [--size-column NAME] [--figure-column NAME]
 import cli
+import glue
 import io
 import system
+import ./design { Design }
 import ./lodgings { Columns }
+import ./report
 import ./survey { Count, Survey }
 
 // Chooses size bands and sample counts for a hotel survey, from a CSV list of lodgings.
@@ -19,7 +22,7 @@ Options is cli.Cli {
 }
 
 // The ways that a run can fail. Each one holds the message for the user.
-type Failure = bad_input(Text) | write_failed(Text)
+type Failure = bad_input(Text) | no_design(Text) | write_failed(Text)
 
 fn read_survey(options: Options) -> Survey {
   text = io.read_text(options.file.path()) catch e { fail Failure.bad_input("{e}") }
@@ -34,7 +37,14 @@ fn read_survey(options: Options) -> Survey {
 
 fn run(options: Options) {
   request = read_survey(options)
-  io.write_stdout("Surveying {request.budget} of {request.lodgings.size} lodgings.\n") catch e {
+  equal = Design.equal_bands(request) catch e {
+    fail Failure.no_design(match e {
+      glue.LibraryError(error) => "the Python module failed: {error.message}"
+      design.BrokenRule(_) => "a design broke the survey's rules, so none is shown"
+    })
+  }
+
+  io.write_stdout(report.text(request, equal)) catch e {
     fail Failure.write_failed("the output is incomplete: {e}")
   }
 }
@@ -48,6 +58,7 @@ fn main() -> u8 {
   options = cli.read<Options>("size-bands") catch e { return cli.report(e) }
   run(options) catch failure {
     return match failure {
+      :no_design(message) => report_error(1, message)
       :bad_input(message) => report_error(2, message)
       :write_failed(message) => report_error(3, message)
     }

@@ -29,9 +29,20 @@ fn refusal(message: Str) -> CommandResult {
   CommandResult { exit_code: 2, stderr: "size-bands: {message}\n" }
 }
 
-test "the list is read" with scenarios {
+test "the old design is printed with its error" with scenarios {
+  expected = """
+    Surveying 4 of 8. Last year's total was 82,820.
+
+    Old design: equal bands, proportional samples
+    Band  Sizes     Lodgings  Sample
+       1  up to 6          4       2
+       2  7 to 450         4       2
+    Standard error: 56,979 (68.80% of the total)
+
+    """
+
   with_tool(() => {
-    expect run_command("island.csv --budget 4").stdout == "Surveying 4 of 8 lodgings.\n"
+    expect run_command("island.csv --budget 4 --bands 2") == CommandResult { stdout: expected }
   })
 }
 

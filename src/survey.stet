@@ -22,3 +22,7 @@ pub fn Survey.of(take lodgings: List<Lodging>, budget: Count, bands: Count) -> S
   if budget > lodgings.size { return none }
   Survey { lodgings, budget, max_bands: min(bands, budget) }
 }
+
+pub fn Survey.sizes(self) -> List<Int> { @lodgings.map(lodging => Int(lodging.size)) }
+
+pub fn Survey.figures(self) -> List<F64> { @lodgings.map(lodging => F64(lodging.figure)) }

@@ -20,7 +20,7 @@ expect_text() {
 
 printf 'size,last_year\n2,100\n4,200\n' > in
 expect_exit 0 "$PROGRAM" in --budget 1
-expect_text out 'Surveying 1 of 2 lodgings'
+expect_text out 'Standard error: 100.0 '
 
 expect_exit 2 "$PROGRAM" missing --budget 1
 expect_text err 'no such file or folder'

@@ -1,0 +1,74 @@
+// A design that follows the survey's rules, with the error that the Python module gives it. The old
+// design and the search's are both only proposals until they've been checked here.
+import ./legacy { Legacy, Quota, StandardError }
+import ./survey { Survey }
+
+pub data Band { smallest: Int, largest: Size, members: Size, sample: Size }
+
+pub type Design { pub readonly bands: List<Band>, pub readonly error: StandardError }
+
+pub data BrokenRule {}
+
+// The rules that every design has to follow. Membership goes by size alone, so lodgings of equal
+// size are always together.
+pub spec fn follows_rules(bands: [Band], survey: Survey) -> Bool {
+  is_partition = every lodging in survey.lodgings {
+    bands.count(band => band.smallest <= lodging.size <= band.largest) == 1
+  }
+
+  samples_fit = every band in bands {
+    band.members == survey.lodgings.count(lodging => band.smallest <= lodging.size <= band.largest)
+      and 1 <= band.sample <= band.members
+  }
+
+  is_partition
+    and samples_fit
+    and bands.sum(band => band.sample) == survey.budget
+    and bands.size <= survey.max_bands
+}
+
+pub fn Design.of(survey: Survey, quotas: [Quota]) -> Design {
+  claim if succeeds { follows_rules(result.bands, survey) }
+
+  // The error is the Python module's answer for these bands and this survey's lodgings.
+  claim if succeeds {
+    any Legacy.standard_error(sizes, figures, asked) returned error {
+      error == result.error
+        and sizes == survey.lodgings.map(lodging => Int(lodging.size))
+        and identical(figures, survey.lodgings.map(lodging => F64(lodging.figure)))
+        and asked.size == result.bands.size
+        and every at, band in result.bands {
+          asked[at].largest == band.largest and asked[at].sample == band.sample
+        }
+    }
+  }
+
+  bands = lay_out(survey, quotas)
+  if not is_valid(bands, survey) { fail BrokenRule {} }
+  Design { bands, error: Legacy.standard_error(survey.sizes(), survey.figures(), quotas) }
+}
+
+// Starts each band just above the one before it, and counts its members.
+fn lay_out(survey: Survey, quotas: [Quota]) -> List<Band> {
+  List.filled_by(quotas.size, at => {
+    smallest = if at == 0 { 0 } else { quotas[at - 1].largest + 1 }
+    Quota { largest, sample } = quotas[at]
+    members = survey.lodgings.count(lodging => smallest <= lodging.size <= largest)
+    Band { smallest, largest, members, sample }
+  })
+}
+
+fn is_valid(bands: [Band], survey: Survey) -> Bool {
+  bands.size <= survey.max_bands
+    and bands.all(band => 1 <= band.sample <= band.members)
+    and survey.lodgings.all(lodging => {
+      bands.count(band => band.smallest <= lodging.size <= band.largest) == 1
+    })
+    and bands.sum(band => band.sample) == survey.budget
+}
+
+pub fn Design.equal_bands(survey: Survey) -> Design {
+  claim if succeeds { follows_rules(result.bands, survey) }
+
+  Design.of(survey, Legacy.equal_design(survey.sizes(), survey.max_bands, survey.budget))
+}

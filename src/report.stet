@@ -1,0 +1,55 @@
+// The text that the command prints.
+import unicode
+import ./design { Band, Design }
+import ./survey { Survey }
+
+pub fn text(survey: Survey, equal: Design) -> Text {
+  total = survey.figures().sum()
+  heading = "Surveying {survey.budget.with_commas()} of {survey.lodgings.size.with_commas()}. "
+    + "Last year's total was {amount(total)}.\n"
+
+  [heading, section("Old design: equal bands, proportional samples", equal, total)].join("\n")
+}
+
+fn section(title: Str, design: Design, total: F64) -> Text {
+  var rows: List<List<Text>> = [["Band", "Sizes", "Lodgings", "Sample"]]
+  for at, band in design.bands {
+    var row: List<Text> = [
+      "{at + 1}",
+      size_range(band),
+      band.members.with_commas(),
+      band.sample.with_commas(),
+    ]
+    if band.sample == band.members { row.push("all") }
+    rows.push(row)
+  }
+
+  columns = unicode.format_table(rows, [:right, :left, :right, :right])
+  "{title}\n{columns}{error_line(design.error, total)}\n"
+}
+
+fn size_range(band: Band) -> Text {
+  largest = band.largest.with_commas()
+  if band.smallest == band.largest { return largest }
+  if band.smallest == 0 { "up to {largest}" } else { "{band.smallest.with_commas()} to {largest}" }
+}
+
+fn error_line(error: F64, total: F64) -> Text {
+  line = "Standard error: {amount(error)}"
+  if total == 0.0 { line } else { "{line} ({percent(error, total)} of the total)" }
+}
+
+fn percent(part: F64, whole: F64) -> Text { "{(100.0 * part / whole).to_fixed(2)}%" }
+
+// Figures may be in any unit, such as millions, so a small amount keeps four significant digits.
+fn amount(value: F64) -> Text {
+  if value < 1e-9 { return "{value}" }  // This has an exponent in place of a long run of zeros.
+
+  var places = 0, scaled = value
+  while scaled < 1000.0 {
+    places += 1
+    scaled *= 10.0
+  }
+
+  value.to_fixed(places).with_commas()
+}

@@ -1,0 +1,20 @@
+test amount {
+  0.0         => "0"
+  0.000123456 => "0.0001235"
+  12.3456     => "12.35"
+  999.94      => "999.9"
+  1234567.8   => "1,234,568"
+}
+
+test "the smallest figure can be printed" { expect amount(5e-324) == "5e-324" }
+
+test error_line {
+  25.0, 2000.0 => "Standard error: 25.00 (1.25% of the total)"
+  0.0, 0.0     => "Standard error: 0"
+}
+
+test size_range {
+  Band { smallest: 0, largest: 8, members: 2, sample: 1 }    => "up to 8"
+  Band { smallest: 9, largest: 9, members: 2, sample: 1 }    => "9"
+  Band { smallest: 9, largest: 1200, members: 2, sample: 1 } => "9 to 1,200"
+}
