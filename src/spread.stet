@@ -1,0 +1,67 @@
+// How last year's figures vary within a band. The search tries millions of bands, which is too many
+// to ask Python about, so it steers by this copy of the formula. No number from here is printed.
+
+// `squares` is the sum of the squared distances from the mean.
+pub data Spread { members: Size = 0, mean: F64 = 0.0, squares: F64 = 0.0 }
+
+pub fn Spread.of(figure: F64) -> Spread { Spread { members: 1, mean: figure } }
+
+// Merges by the distance between the means. Subtracting sums of squares would lose a small spread
+// among large figures.
+pub fn Spread.add(edit self, other: Spread) {
+  members = @members + other.members
+  distance = other.mean - @mean
+  share = F64(other.members) / F64(members)
+  @squares += other.squares + distance * distance * F64(@members) * share
+  @mean += distance * share
+  @members = members
+}
+
+// What the band adds to the variance of the estimated total, if `sample` of it are surveyed.
+pub fn Spread.variance(self, sample: Int) -> F64 { @scale() * F64(@members - sample) / F64(sample) }
+
+// How much the variance falls if the sample grows by one. It's less for each further sample.
+pub fn Spread.gain(self, sample: Int) -> F64 {
+  @scale() * F64(@members) / (F64(sample) * F64(sample + 1))
+}
+
+// The number of members times the variance of their figures.
+fn Spread.scale(self) -> F64 {
+  if @members < 2 { 0.0 } else { @squares * F64(@members) / F64(@members - 1) }
+}
+
+// Shares the budget among the bands so that their variances add up to the least. Since a band's
+// gains only fall, it's enough to give each sample to the band that gains most.
+pub fn allocate(bands: [Spread], budget: Int) -> List<Int> {
+  require bands.all(band => band.members >= 1)
+  require bands.size <= budget <= bands.sum(band => band.members)
+
+  claim result.sum() == budget
+  claim result.size == bands.size
+  claim every at, sample in result { 1 <= sample <= bands[at].members }
+
+  var samples = List.filled(bands.size, 1)
+  for spent in bands.size..budget {
+    invariant samples.size == bands.size and samples.sum() == spent
+    invariant every at, sample in samples { 1 <= sample <= bands[at].members }
+
+    at = neediest(bands, samples) else panic("the budget is no more than the bands' members")
+    samples[at] += 1
+  }
+
+  samples
+}
+
+// Returns the band that would gain most from another sample, or none if they're all full.
+fn neediest(bands: [Spread], samples: [Int]) -> Size? {
+  claim if result is some(at) { at < bands.size and samples[at] < bands[at].members }
+
+  var best: Size? = none, best_gain = F64(-1)
+  for at, band in bands {
+    if samples[at] >= band.members { continue }
+    gain = band.gain(samples[at])
+    if gain > best_gain { (best, best_gain) = (at, gain) }
+  }
+
+  best
+}
