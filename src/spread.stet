@@ -25,6 +25,16 @@ pub fn Spread.gain(self, sample: Int) -> F64 {
   @scale() * F64(@members) / (F64(sample) * F64(sample + 1))
 }
 
+// The band's variance plus the cost of its sample, if each sample has this price.
+pub fn Spread.cost(self, sample: Int, price: F64) -> F64 { @variance(sample) + price * F64(sample) }
+
+// The sample with the least cost, which is the first whose gain is no more than the price.
+pub fn Spread.cheapest_sample(self, price: F64) -> Int {
+  weight = @scale() * F64(@members)
+  if weight >= price * F64(@members) * F64(@members - 1) { return @members }
+  ((weight / price + 0.25).sqrt() - 0.5).ceil().to_int_clamped(1, @members)
+}
+
 // The number of members times the variance of their figures.
 fn Spread.scale(self) -> F64 {
   if @members < 2 { 0.0 } else { @squares * F64(@members) / F64(@members - 1) }

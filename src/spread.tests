@@ -24,6 +24,13 @@ test "a small spread among large figures isn't lost" {
   expect spread_of([1e14 + 1.0, 1e14 + 2.0, 1e14 + 3.0]).variance(1) == 6.0
 }
 
+test "no other sample costs less" (figures: Figures, root: u16) {
+  band = spread_of(floats(figures))
+  price = F64(root).powi(2)
+  least = band.cost(band.cheapest_sample(price), price)
+  for sample in 1..=figures.size { expect least <= band.cost(sample, price) * (1.0 + 1e-12) }
+}
+
 test "a varied band is surveyed in full before a steady one gets more" {
   bands = [spread_of([10.0, 11.0, 12.0, 13.0]), spread_of([900.0, 5000.0, 20000.0])]
   expect allocate(bands, 4) == [1, 3]

@@ -1,0 +1,79 @@
+// Chooses the bands and their sample counts together, for the least error.
+//
+// It looks for the price of a sample at which the cheapest plan just spends the budget (a
+// Lagrangian relaxation).
+import ./legacy { Quota }
+import ./pricing { Costs, Plan }
+import ./spread { Spread, allocate }
+import ./survey { Survey }
+
+pub fn best_quotas(survey: Survey) -> List<Quota> {
+  (sizes, groups) = group_by_size(survey)
+  ends = best_plan(groups, min(survey.max_bands, groups.size), survey.budget).ends
+  samples = allocate(bands_of(groups, ends), survey.budget)
+  List.filled_by(ends.size, at => Quota { largest: sizes[ends[at] - 1], sample: samples[at] })
+}
+
+// Returns each size in rising order, and the spread of the lodgings that have it.
+fn group_by_size(survey: Survey) -> (List<Size>, List<Spread>) {
+  var sizes = List<Size>(), groups = List<Spread>()
+
+  // Sorting by figure too keeps the list's order from changing how sums are rounded.
+  for lodging in survey.lodgings.sorted_by(each => (each.size, each.figure)) {
+    if sizes.last() != lodging.size {
+      sizes.push(lodging.size)
+      groups.push(Spread {})
+    }
+
+    groups[groups.size - 1].add(Spread.of(lodging.figure))
+  }
+
+  (sizes, groups)
+}
+
+fn merged(groups: [Spread]) -> Spread {
+  var band = Spread {}
+  for group in groups { band.add(group) }
+  band
+}
+
+fn bands_of(groups: [Spread], ends: [Size]) -> List<Spread> {
+  List.filled_by(
+    ends.size,
+    at => merged(groups[(if at == 0 { 0 } else { ends[at - 1] })..ends[at]]),
+  )
+}
+
+// Returns the best plan that has these boundaries and spends the budget.
+fn spending(groups: [Spread], ends: [Size], budget: Int) -> Plan {
+  bands = bands_of(groups, ends)
+  var plan = Plan {}
+  for at, sample in allocate(bands, budget) { plan = plan.with_band(ends[at], bands[at], sample) }
+  plan
+}
+
+fn best_plan(groups: [Spread], max_bands: Size, budget: Int) -> Plan {
+  everyone = merged(groups)
+  var under = Plan {}.with_band(groups.size, everyone, 1)
+  var over = Plan {}.with_band(groups.size, everyone, everyone.members)
+  if budget == everyone.members { return over }
+
+  // `under` is within the budget, and `over` isn't. At the price where they cost the same, any
+  // cheaper plan lies between them, and replaces one of them.
+  while under.variance > 0.0 {
+    decreases over.samples - under.samples
+
+    price = max(under.variance - over.variance, 0.0) / F64(over.samples - under.samples)
+    costs = Costs.at_price(groups, max_bands, price)
+    cheapest = costs.cheapest_plan(groups)
+    if not (under.samples < cheapest.samples < over.samples) {
+      from_under = spending(groups, under.ends, budget)
+      from_over = spending(groups, over.ends, budget)
+      return if from_over.variance < from_under.variance { from_over } else { from_under }
+    }
+
+    if cheapest.samples <= budget { under = cheapest } else { over = cheapest }
+  }
+
+  under
+}

@@ -1,0 +1,44 @@
+import ./design { Design }
+import ./samples { SmallCase, survey_of }
+
+fn pairs(survey: Survey) -> List<(Int, Int)> {
+  best_quotas(survey).map(quota => (Int(quota.largest), Int(quota.sample)))
+}
+
+const guesthouses_and_resorts: List<(Int, Int)> = [
+  (2, 100),
+  (3, 120),
+  (4, 130),
+  (5, 110),
+  (6, 140),
+  (200, 20_000),
+  (450, 61_000),
+  (700, 90_000),
+]
+
+test "every large resort is surveyed if that's best" {
+  expect pairs(survey_of(guesthouses_and_resorts, 5, 2)) == [(6, 2), (700, 3)]
+}
+
+test "the smallest and the largest budget need only one band" {
+  expect pairs(survey_of(guesthouses_and_resorts, 1, 4)) == [(700, 1)]
+  expect pairs(survey_of(guesthouses_and_resorts, 8, 4)) == [(700, 8)]
+}
+
+test "lodgings of equal size stay together, however their figures differ" {
+  expect pairs(survey_of([(5, 1), (5, 2), (5, 9000), (5, 9001)], 2, 2)) == [(5, 2)]
+}
+
+test "the budget is spent even where fewer samples would have no error" {
+  expect pairs(survey_of([(1, 7), (2, 7), (3, 7), (4, 7)], 3, 3)) == [(4, 3)]
+}
+
+test "the search's design passes the check for any survey" (case: SmallCase) {
+  survey = case.survey()
+  expect Design.of(survey, best_quotas(survey)) succeeds
+}
+
+test "the order of the list doesn't matter" (case: SmallCase) {
+  backward = SmallCase { ..case, rows: case.rows.reversed() }
+  expect best_quotas(backward.survey()) == best_quotas(case.survey())
+}
