@@ -3,7 +3,8 @@ import cli
 import glue
 import io
 import system
-import ./design { Design }
+import ./comparison { Comparison }
+import ./design
 import ./lodgings { Columns }
 import ./report
 import ./survey { Count, Survey }
@@ -37,14 +38,14 @@ fn read_survey(options: Options) -> Survey {
 
 fn run(options: Options) {
   request = read_survey(options)
-  equal = Design.equal_bands(request) catch e {
+  designs = Comparison.of(request) catch e {
     fail Failure.no_design(match e {
       glue.LibraryError(error) => "the Python module failed: {error.message}"
       design.BrokenRule(_) => "a design broke the survey's rules, so none is shown"
     })
   }
 
-  io.write_stdout(report.text(request, equal)) catch e {
+  io.write_stdout(report.text(request, designs)) catch e {
     fail Failure.write_failed("the output is incomplete: {e}")
   }
 }

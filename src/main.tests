@@ -29,9 +29,9 @@ fn refusal(message: Str) -> CommandResult {
   CommandResult { exit_code: 2, stderr: "size-bands: {message}\n" }
 }
 
-test "the old design is printed with its error" with scenarios {
+test "both designs are printed with their errors" with scenarios {
   expected = """
-    Surveying 4 of 8. Last year's total was 82,820.
+    Surveying 4 of 8 lodgings. Last year's total was 82,820.
 
     Old design: equal bands, proportional samples
     Band  Sizes     Lodgings  Sample
@@ -39,10 +39,34 @@ test "the old design is printed with its error" with scenarios {
        2  7 to 450         4       2
     Standard error: 56,979 (68.80% of the total)
 
+    New design: bands and samples chosen together
+    Band  Sizes      Lodgings  Sample
+       1  up to 10          5       1
+       2  11 to 450         3       3  all
+    Standard error: 719.4 (0.87% of the total)
+
+    The new design's error is 98.74% lower.
+
     """
 
   with_tool(() => {
     expect run_command("island.csv --budget 4 --bands 2") == CommandResult { stdout: expected }
+  })
+}
+
+test "if everyone is surveyed, there's no error and nothing to improve" with scenarios {
+  with_tool(() => {
+    expect run_command("island.csv --budget 8").stdout.ends_with(
+      "Standard error: 0 (0.00% of the total)\n\n"
+        + "The search found nothing better, so the old design stands.\n"
+    )
+  })
+}
+
+test "a budget below the number of bands gives fewer bands" with scenarios {
+  with_tool(() => {
+    expect run_command("island.csv --budget 2 --bands 9223372036854775807")
+      == run_command("island.csv --budget 2 --bands 2")
   })
 }
 

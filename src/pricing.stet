@@ -8,7 +8,7 @@ import ./spread { Spread }
 // `ends` has the position just past each band's last group. The other fields are totals.
 pub data Plan { ends: List<Size> = [], samples: Int = 0, variance: F64 = 0.0 }
 
-pub fn Plan.with_band(self, end: Size, band: Spread, sample: Int) -> Plan {
+pub fn Plan.with_band(take self, end: Size, band: Spread, sample: Int) -> Plan {
   Plan {
     ends: @ends + [end],
     samples: @samples + sample,

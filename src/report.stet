@@ -1,14 +1,28 @@
 // The text that the command prints.
 import unicode
+import ./comparison { Comparison }
 import ./design { Band, Design }
 import ./survey { Survey }
 
-pub fn text(survey: Survey, equal: Design) -> Text {
+pub fn text(survey: Survey, designs: Comparison) -> Text {
   total = survey.figures().sum()
-  heading = "Surveying {survey.budget.with_commas()} of {survey.lodgings.size.with_commas()}. "
+  lodgings = survey.lodgings.size.with_noun("lodging", "lodgings").with_commas()
+  heading = "Surveying {survey.budget.with_commas()} of {lodgings}. "
     + "Last year's total was {amount(total)}.\n"
 
-  [heading, section("Old design: equal bands, proportional samples", equal, total)].join("\n")
+  old_design = section("Old design: equal bands, proportional samples", designs.old_design, total)
+  new_design = section("New design: bands and samples chosen together", designs.new_design, total)
+  [heading, old_design, new_design, verdict(designs)].join("\n")
+}
+
+fn verdict(designs: Comparison) -> Text {
+  old_error = designs.old_design.error
+  saved = old_error - designs.new_design.error
+  if saved == 0.0 {
+    return "The search found nothing better, so the old design stands.\n"
+  }
+
+  "The new design's error is {percent(saved, old_error)} lower.\n"
 }
 
 fn section(title: Str, design: Design, total: F64) -> Text {
