@@ -1,7 +1,9 @@
 // Chooses the bands and their sample counts together, for the least error.
 //
 // It looks for the price of a sample at which the cheapest plan just spends the budget (a
-// Lagrangian relaxation).
+// Lagrangian relaxation). That gives a plan that's nearly the best, and the bounds that exact.stet
+// needs.
+import ./exact
 import ./legacy { Quota }
 import ./pricing { Costs, Plan }
 import ./spread { Spread, allocate }
@@ -69,7 +71,8 @@ fn best_plan(groups: [Spread], max_bands: Size, budget: Int) -> Plan {
     if not (under.samples < cheapest.samples < over.samples) {
       from_under = spending(groups, under.ends, budget)
       from_over = spending(groups, over.ends, budget)
-      return if from_over.variance < from_under.variance { from_over } else { from_under }
+      known = if from_over.variance < from_under.variance { from_over } else { from_under }
+      return exact.best_plan(groups, costs, budget, known)
     }
 
     if cheapest.samples <= budget { under = cheapest } else { over = cheapest }

@@ -1,4 +1,6 @@
+import random
 import ./design { Design }
+import ./model
 import ./samples { SmallCase, survey_of }
 
 fn pairs(survey: Survey) -> List<(Int, Int)> {
@@ -41,4 +43,35 @@ test "the search's design passes the check for any survey" (case: SmallCase) {
 test "the order of the list doesn't matter" (case: SmallCase) {
   backward = SmallCase { ..case, rows: case.rows.reversed() }
   expect best_quotas(backward.survey()) == best_quotas(case.survey())
+}
+
+fn expect_least_error(survey: Survey) {
+  least = model.least_error(survey)
+  expect (Design.of(survey, best_quotas(survey)).error - least).abs() <= 1e-9 * least
+}
+
+test "no design has less error, in a small survey" (case: SmallCase) {
+  expect_least_error(case.survey())
+}
+
+type Shape = skewed | unrelated | mostly_closed | tied
+
+// Trying every budget reaches those that no price spends exactly.
+test "no design has less error, at any budget" {
+  shape = each(Shape.all)
+  bands = each(2, 3, 5)
+  var rng = random.new(u64(bands))
+  rows = List.filled_by(36, _ => {
+    size = 1 + rng.below(1 + rng.below(20))
+    figure = match shape {
+      :skewed => size * size * (50 + rng.below(100))
+      :unrelated => rng.below(1000)
+      :mostly_closed => if rng.below(5) == 0 { size * 300 } else { 0 }
+      :tied => size % 3
+    }
+
+    (size, figure)
+  })
+
+  for budget in 1..=rows.size { expect_least_error(survey_of(rows, budget, bands)) }
 }

@@ -35,6 +35,18 @@ pub fn Spread.cheapest_sample(self, price: F64) -> Int {
   ((weight / price + 0.25).sqrt() - 0.5).ceil().to_int_clamped(1, @members)
 }
 
+// The fewest and the most samples that cost less than the limit. The cost rises on both sides of
+// the cheapest sample, so all those between do too.
+pub fn Spread.samples_costing_under(self, limit: F64, price: F64) -> (Int, Int)? {
+  cheapest = @cheapest_sample(price)
+  if @cost(cheapest, price) >= limit { return none }
+
+  var fewest = cheapest, most = cheapest
+  while fewest > 1 and @cost(fewest - 1, price) < limit { fewest -= 1 }
+  while most < @members and @cost(most + 1, price) < limit { most += 1 }
+  (fewest, most)
+}
+
 // The number of members times the variance of their figures.
 fn Spread.scale(self) -> F64 {
   if @members < 2 { 0.0 } else { @squares * F64(@members) / F64(@members - 1) }

@@ -1,0 +1,105 @@
+// Finishes the search. No price need make the cheapest plan spend exactly the budget, and then the
+// best plan may be one that no price finds. This builds plans a band at a time, and drops each as
+// soon as the priced costs show that it can't beat the best so far, which leaves very few.
+import ./pricing { Costs, Plan }
+import ./spread { Spread }
+
+// A plan has to be better by this share of the variance, so that rounding can't keep a host of tied
+// plans alive.
+const tolerance = 1e-10
+
+type Search {
+  groups: [Spread],
+  costs: read Costs,
+  budget: Int,
+  best: Plan,
+
+  // For each position, the least variance of any plan that got there with each number of samples.
+  reached: List<Map<Int, F64>>,
+}
+
+// Returns the plan with the least variance among those within the budget. `known` is one of those.
+pub fn best_plan(groups: [Spread], costs: Costs, budget: Int, take known: Plan) -> Plan {
+  reached = List.filled(groups.size, Map<Int, F64>())
+  var search = Search { groups, costs, budget, best: known, reached }
+
+  // The unfinished plans that end at each position. In each round, they all get one more band.
+  var open = List.filled(groups.size, List<Plan>())
+  open[0].push(Plan {})
+  for bands_after in reverse 0..costs.max_bands {
+    var next = List.filled(groups.size, Map<Int, Plan>())
+    for start, plans in open {
+      if not plans.is_empty() { search.extend(plans, start, bands_after, edit next) }
+    }
+
+    open = next.map(plans => worth_extending(plans.values(), costs.price))
+  }
+
+  search.best
+}
+
+// Drops each plan that has more samples than another and no less variance, and puts the cheapest of
+// the rest first.
+fn worth_extending(take plans: List<Plan>, price: F64) -> List<Plan> {
+  plans.sort_by(plan => plan.samples)
+  var kept = List<Plan>()
+  for plan in take plans {
+    if kept.last() is some(last) and last.variance <= plan.variance { continue }
+    kept.push(plan)
+  }
+
+  kept.sort_by(plan => plan.cost(price))
+  kept
+}
+
+// A plan within the budget can only beat the best so far if it costs less than this.
+fn Search.cost_limit(self) -> F64 {
+  @best.variance * (1.0 - tolerance) + @costs.price * F64(@budget)
+}
+
+// Tries each band that begins at `start` after each of the plans, which come cheapest first.
+fn Search.extend(
+  edit self,
+  plans: [Plan],
+  start: Size,
+  bands_after: Size,
+  edit next: List<Map<Int, Plan>>,
+) {
+  price = @costs.price
+  var band = Spread {}
+  for end in start + 1..=@groups.size {
+    band.add(@groups[end - 1])
+    rest = @costs.of_rest(end, bands_after)
+    for plan in plans {
+      samples = band.samples_costing_under(@cost_limit() - plan.cost(price) - rest, price)
+      (fewest, most) = samples else break
+      for sample in fewest..=min(most, @budget - plan.samples) {
+        @offer(plan, end, band, sample, edit next)
+      }
+    }
+  }
+}
+
+// Keeps the plan with this band added, unless one as good has got to the same point. Earlier rounds
+// count too, since their plans have more bands to spare.
+fn Search.offer(
+  edit self,
+  plan: Plan,
+  end: Size,
+  band: Spread,
+  sample: Int,
+  edit next: List<Map<Int, Plan>>,
+) {
+  samples = plan.samples + sample
+  variance = plan.variance + band.variance(sample)
+  if end == @groups.size {
+    if variance < @best.variance { @best = plan.with_band(end, band, sample) }
+    return
+  }
+
+  edit least = @reached[end].get_or_insert(samples, F64.infinity())
+  if variance < least {
+    least = variance
+    next[end][samples] = plan.with_band(end, band, sample)
+  }
+}

@@ -1,0 +1,38 @@
+// A slow, plain search that shares no code with the real one.
+import ./survey { Survey }
+
+fn band_variance(figures: [F64], sample: Int) -> F64 {
+  if sample == figures.size { return 0.0 }
+  members = F64(figures.size)
+  mean = figures.sum() / members
+  spread = figures.sum(figure => (figure - mean).powi(2)) / (members - 1.0)
+  members * members * (1.0 - F64(sample) / members) * spread / F64(sample)
+}
+
+// The least error of any design that follows the rules. It tries every first band with every
+// sample, after working out the same for the larger lodgings with one band fewer.
+pub fn least_error(survey: Survey) -> F64 {
+  sizes = Set.of(survey.lodgings.map(lodging => lodging.size)).keys().sorted()
+
+  // `least[first][samples]` is for the sizes from `first` on, with exactly that many samples.
+  var least = List.filled(sizes.size + 1, List.filled(survey.budget + 1, F64.infinity()))
+  least[sizes.size][0] = 0.0
+  for _ in 0..survey.max_bands {
+    fewer_bands = copy least
+    for first in 0..sizes.size {
+      for last in first..sizes.size {
+        members = survey.lodgings.filter(lodging => sizes[first] <= lodging.size <= sizes[last])
+        figures = members.map(lodging => F64(lodging.figure))
+        for sample in 1..=min(figures.size, survey.budget) {
+          variance = band_variance(figures, sample)
+          for samples in sample..=survey.budget {
+            total = variance + fewer_bands[last + 1][samples - sample]
+            least[first][samples] = min(least[first][samples], total)
+          }
+        }
+      }
+    }
+  }
+
+  least[0][survey.budget].sqrt()
+}
