@@ -18,3 +18,7 @@
 6. Each error that's printed is the Python module's, for the design that it's printed with.
 
 Rules 1 to 4 hold for both designs.
+
+## Other rules
+- The search stops after a fixed amount of work and not a fixed time, so the same list always gives
+  the same design, in any order and on any machine.

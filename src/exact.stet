@@ -1,6 +1,6 @@
 // Finishes the search. No price need make the cheapest plan spend exactly the budget, and then the
 // best plan may be one that no price finds. This builds plans a band at a time, and drops each as
-// soon as the priced costs show that it can't beat the best so far, which leaves very few.
+// soon as the priced costs show that it can't beat the best so far, which usually leaves very few.
 import ./pricing { Costs, Plan }
 import ./spread { Spread }
 
@@ -8,20 +8,35 @@ import ./spread { Spread }
 // plans alive.
 const tolerance = 1e-10
 
+// Trying a plan takes one step, and keeping it takes more. A plan that doesn't replace another is
+// charged enough to bound the memory too.
+const steps_to_replace = 20
+const steps_to_add = 1000
+
+// `is_complete` is false if the steps ran out, so that a better plan may exist.
+pub data Outcome { plan: Plan, is_complete: Bool }
+
 type Search {
   groups: [Spread],
   costs: read Costs,
   budget: Int,
   best: Plan,
+  steps_left: Int,
 
   // For each position, the least variance of any plan that got there with each number of samples.
   reached: List<Map<Int, F64>>,
 }
 
 // Returns the plan with the least variance among those within the budget. `known` is one of those.
-pub fn best_plan(groups: [Spread], costs: Costs, budget: Int, take known: Plan) -> Plan {
+pub fn best_plan(
+  groups: [Spread],
+  costs: Costs,
+  budget: Int,
+  take known: Plan,
+  max_steps: Size,
+) -> Outcome {
   reached = List.filled(groups.size, Map<Int, F64>())
-  var search = Search { groups, costs, budget, best: known, reached }
+  var search = Search { groups, costs, budget, best: known, steps_left: max_steps, reached }
 
   // The unfinished plans that end at each position. In each round, they all get one more band.
   var open = List.filled(groups.size, List<Plan>())
@@ -30,12 +45,13 @@ pub fn best_plan(groups: [Spread], costs: Costs, budget: Int, take known: Plan) 
     var next = List.filled(groups.size, Map<Int, Plan>())
     for start, plans in open {
       if not plans.is_empty() { search.extend(plans, start, bands_after, edit next) }
+      if search.steps_left < 0 { return Outcome { plan: search.best, is_complete: false } }
     }
 
     open = next.map(plans => worth_extending(plans.values(), costs.price))
   }
 
-  search.best
+  Outcome { plan: search.best, is_complete: true }
 }
 
 // Drops each plan that has more samples than another and no less variance, and puts the cheapest of
@@ -73,6 +89,8 @@ fn Search.extend(
     for plan in plans {
       samples = band.samples_costing_under(@cost_limit() - plan.cost(price) - rest, price)
       (fewest, most) = samples else break
+      @steps_left -= most - fewest + 1
+      if @steps_left < 0 { return }
       for sample in fewest..=min(most, @budget - plan.samples) {
         @offer(plan, end, band, sample, edit next)
       }
@@ -99,6 +117,7 @@ fn Search.offer(
 
   edit least = @reached[end].get_or_insert(samples, F64.infinity())
   if variance < least {
+    @steps_left -= if least.is_finite() { steps_to_replace } else { steps_to_add }
     least = variance
     next[end][samples] = plan.with_band(end, band, sample)
   }

@@ -4,6 +4,9 @@ import ./comparison { Comparison }
 import ./design { Band, Design }
 import ./survey { Survey }
 
+const stopped_early =
+  "Too many designs were nearly tied to try them all, so a better one may exist.\n"
+
 pub fn text(survey: Survey, designs: Comparison) -> Text {
   total = survey.figures().sum()
   lodgings = survey.lodgings.size.with_noun("lodging", "lodgings").with_commas()
@@ -12,7 +15,8 @@ pub fn text(survey: Survey, designs: Comparison) -> Text {
 
   old_design = section("Old design: equal bands, proportional samples", designs.old_design, total)
   new_design = section("New design: bands and samples chosen together", designs.new_design, total)
-  [heading, old_design, new_design, verdict(designs)].join("\n")
+  caveat = if designs.is_search_complete { "" } else { stopped_early }
+  [heading, old_design, new_design, verdict(designs) + caveat].join("\n")
 }
 
 fn verdict(designs: Comparison) -> Text {

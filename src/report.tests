@@ -1,3 +1,5 @@
+import ./samples { survey_of }
+
 test amount {
   0.0         => "0"
   0.000123456 => "0.0001235"
@@ -17,4 +19,10 @@ test size_range {
   Band { smallest: 0, largest: 8, members: 2, sample: 1 }    => "up to 8"
   Band { smallest: 9, largest: 9, members: 2, sample: 1 }    => "9"
   Band { smallest: 9, largest: 1200, members: 2, sample: 1 } => "9 to 1,200"
+}
+
+test "the report says if the search stopped early" {
+  survey = survey_of(List.filled_by(60, at => (at, 10 * at)), 40, 3)
+  expect text(survey, Comparison.of(survey, max_steps: 0)).ends_with("a better one may exist.\n")
+  expect text(survey, Comparison.of(survey)).ends_with("% lower.\n")
 }

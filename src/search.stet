@@ -3,17 +3,28 @@
 // It looks for the price of a sample at which the cheapest plan just spends the budget (a
 // Lagrangian relaxation). That gives a plan that's nearly the best, and the bounds that exact.stet
 // needs.
-import ./exact
+import ./exact { Outcome }
 import ./legacy { Quota }
 import ./pricing { Costs, Plan }
 import ./spread { Spread, allocate }
 import ./survey { Survey }
 
-pub fn best_quotas(survey: Survey) -> List<Quota> {
+// This is about ten seconds' work. Real lists need a tiny part of it, but a very regular one, such
+// as figures in exact proportion to evenly spread sizes, can have hours' worth of nearly tied
+// plans.
+pub const default_steps = 5_000_000_000
+
+// `is_complete` says that every other design was ruled out.
+pub data Proposal { quotas: List<Quota>, is_complete: Bool }
+
+pub fn propose(survey: Survey, max_steps: Size = default_steps) -> Proposal {
   (sizes, groups) = group_by_size(survey)
-  ends = best_plan(groups, min(survey.max_bands, groups.size), survey.budget).ends
+  outcome = best_plan(groups, min(survey.max_bands, groups.size), survey.budget, max_steps)
+  ends = outcome.plan.ends
   samples = allocate(bands_of(groups, ends), survey.budget)
-  List.filled_by(ends.size, at => Quota { largest: sizes[ends[at] - 1], sample: samples[at] })
+  quotas =
+    List.filled_by(ends.size, at => Quota { largest: sizes[ends[at] - 1], sample: samples[at] })
+  Proposal { quotas, is_complete: outcome.is_complete }
 }
 
 // Returns each size in rising order, and the spread of the lodgings that have it.
@@ -54,11 +65,11 @@ fn spending(groups: [Spread], ends: [Size], budget: Int) -> Plan {
   plan
 }
 
-fn best_plan(groups: [Spread], max_bands: Size, budget: Int) -> Plan {
+fn best_plan(groups: [Spread], max_bands: Size, budget: Int, max_steps: Size) -> Outcome {
   everyone = merged(groups)
   var under = Plan {}.with_band(groups.size, everyone, 1)
   var over = Plan {}.with_band(groups.size, everyone, everyone.members)
-  if budget == everyone.members { return over }
+  if budget == everyone.members { return Outcome { plan: over, is_complete: true } }
 
   // `under` is within the budget, and `over` isn't. At the price where they cost the same, any
   // cheaper plan lies between them, and replaces one of them.
@@ -72,11 +83,11 @@ fn best_plan(groups: [Spread], max_bands: Size, budget: Int) -> Plan {
       from_under = spending(groups, under.ends, budget)
       from_over = spending(groups, over.ends, budget)
       known = if from_over.variance < from_under.variance { from_over } else { from_under }
-      return exact.best_plan(groups, costs, budget, known)
+      return exact.best_plan(groups, costs, budget, known, max_steps)
     }
 
     if cheapest.samples <= budget { under = cheapest } else { over = cheapest }
   }
 
-  under
+  Outcome { plan: under, is_complete: true }
 }

@@ -4,7 +4,7 @@ import ./model
 import ./samples { SmallCase, survey_of }
 
 fn pairs(survey: Survey) -> List<(Int, Int)> {
-  best_quotas(survey).map(quota => (Int(quota.largest), Int(quota.sample)))
+  propose(survey).quotas.map(quota => (Int(quota.largest), Int(quota.sample)))
 }
 
 const guesthouses_and_resorts: List<(Int, Int)> = [
@@ -37,17 +37,19 @@ test "the budget is spent even where fewer samples would have no error" {
 
 test "the search's design passes the check for any survey" (case: SmallCase) {
   survey = case.survey()
-  expect Design.of(survey, best_quotas(survey)) succeeds
+  expect Design.of(survey, propose(survey).quotas) succeeds
 }
 
 test "the order of the list doesn't matter" (case: SmallCase) {
   backward = SmallCase { ..case, rows: case.rows.reversed() }
-  expect best_quotas(backward.survey()) == best_quotas(case.survey())
+  expect propose(backward.survey()) == propose(case.survey())
 }
 
 fn expect_least_error(survey: Survey) {
   least = model.least_error(survey)
-  expect (Design.of(survey, best_quotas(survey)).error - least).abs() <= 1e-9 * least
+  proposal = propose(survey)
+  expect proposal.is_complete
+  expect (Design.of(survey, proposal.quotas).error - least).abs() <= 1e-9 * least
 }
 
 test "no design has less error, in a small survey" (case: SmallCase) {
@@ -74,4 +76,15 @@ test "no design has less error, at any budget" {
   })
 
   for budget in 1..=rows.size { expect_least_error(survey_of(rows, budget, bands)) }
+}
+
+// A list like this has very many plans that are nearly as good as the best.
+fn regular_survey() -> Survey { survey_of(List.filled_by(60, at => (at, 10 * at)), 40, 3) }
+
+test "the best design is found among many near ties" { expect_least_error(regular_survey()) }
+
+test "a search that runs out of steps says so, and its design still follows the rules" {
+  proposal = propose(regular_survey(), max_steps: each(0, 100, 5000))
+  expect not proposal.is_complete
+  expect Design.of(regular_survey(), proposal.quotas) succeeds
 }
