@@ -26,7 +26,10 @@ Options is cli.Cli {
 type Failure = bad_input(Text) | no_design(Text) | write_failed(Text)
 
 fn read_survey(options: Options) -> Survey {
-  text = io.read_text(options.file.path()) catch e { fail Failure.bad_input("{e}") }
+  bytes = io.read(options.file.path()) catch e { fail Failure.bad_input("{e}") }
+
+  // A spreadsheet may save names in another encoding. That does no harm, as only numbers are read.
+  text = bytes.utf8_lossy()
   columns = Columns { size: options.size_column, figure: options.figure_column }
   listed = lodgings.parse(text, columns) catch e { fail Failure.bad_input(e.message()) }
   count = listed.size

@@ -1,5 +1,5 @@
 // These tests run the real main on a simulated machine.
-import server/scenarios { CommandResult, run_command }
+import server/scenarios { CommandResult, run_command, write_file }
 
 const island = """
   name,size,last_year
@@ -67,6 +67,13 @@ test "a budget below the number of bands gives fewer bands" with scenarios {
   with_tool(() => {
     expect run_command("island.csv --budget 2 --bands 9223372036854775807")
       == run_command("island.csv --budget 2 --bands 2")
+  })
+}
+
+test "a name in Latin-1 doesn't spoil the list" with scenarios {
+  with_tool(() => {
+    write_file("latin.csv", concat([island, "\nCaf", [0xe9], ",3,180\n"]))
+    expect run_command("latin.csv --budget 4").stdout.starts_with("Surveying 4 of 9 lodgings.")
   })
 }
 
