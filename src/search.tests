@@ -56,7 +56,7 @@ test "no design has less error, in a small survey" (case: SmallCase) {
   expect_least_error(case.survey())
 }
 
-type Shape = skewed | unrelated | mostly_closed | tied
+type Shape = skewed | unrelated | mostly_closed | tied | extreme
 
 // Trying every budget reaches those that no price spends exactly.
 test "no design has less error, at any budget" {
@@ -70,6 +70,7 @@ test "no design has less error, at any budget" {
       :unrelated => rng.below(1000)
       :mostly_closed => if rng.below(5) == 0 { size * 300 } else { 0 }
       :tied => size % 3
+      :extreme => Int(10).pow(rng.below(16))
     }
 
     (size, figure)
