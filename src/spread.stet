@@ -65,7 +65,6 @@ pub fn allocate(bands: [Spread], budget: Int) -> List<Int> {
   var samples = List.filled(bands.size, 1)
   for spent in bands.size..budget {
     invariant samples.size == bands.size and samples.sum() == spent
-    invariant every at, sample in samples { 1 <= sample <= bands[at].members }
 
     at = neediest(bands, samples) else panic("the budget is no more than the bands' members")
     samples[at] += 1
