@@ -16,7 +16,7 @@ fn least_cost(groups: [Spread], bands: Int, price: F64) -> F64 {
 
 test "the cheapest plan costs no more than any other" (pairs: Groups, root: u8, pick: u8) {
   groups = pairs.map(((mean, squares)) => {
-    Spread { members: 3, mean: F64(mean), squares: F64(squares) }
+    Spread { members: 3, origin: F64(mean), squares: F64(squares) }
   })
 
   price = F64(root).powi(2)

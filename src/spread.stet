@@ -1,19 +1,22 @@
 // How last year's figures vary within a band. The search tries millions of bands, which is too many
 // to ask Python about, so it steers by this copy of the formula. No number from here is printed.
 
-// `squares` is the sum of the squared distances from the mean.
-pub data Spread { members: Size = 0, mean: F64 = 0.0, squares: F64 = 0.0 }
+// The mean is `origin + offset`, where `origin` is one of the figures, so that its rounding is
+// small beside the spread however large they are. `squares` is the sum of the squared distances
+// from it.
+pub data Spread { members: Size = 0, origin: F64 = 0.0, offset: F64 = 0.0, squares: F64 = 0.0 }
 
-pub fn Spread.of(figure: F64) -> Spread { Spread { members: 1, mean: figure } }
+pub fn Spread.of(figure: F64) -> Spread { Spread { members: 1, origin: figure } }
 
 // Merges by the distance between the means. Subtracting sums of squares would lose a small spread
 // among large figures.
 pub fn Spread.add(edit self, other: Spread) {
+  if @members == 0 { @origin = other.origin }
   members = @members + other.members
-  distance = other.mean - @mean
+  distance = (other.origin - @origin) + (other.offset - @offset)
   share = F64(other.members) / F64(members)
   @squares += other.squares + distance * distance * F64(@members) * share
-  @mean += distance * share
+  @offset += distance * share
   @members = members
 }
 

@@ -22,6 +22,12 @@ test "merged bands have the Python module's variance" (first: Figures, second: F
 
 test "a small spread among large figures isn't lost" {
   expect spread_of([1e14 + 1.0, 1e14 + 2.0, 1e14 + 3.0]).variance(1) == 6.0
+
+  // The mean of the last three isn't a float.
+  base = each(65534.0, 1e14)
+  var merged = spread_of([base + 1.0])
+  merged.add(spread_of([base, base, base + 1.0]))
+  expect (merged.variance(1) - 4.0).abs() <= 1e-14
 }
 
 test "no other sample costs less" (figures: Figures, root: u16) {
