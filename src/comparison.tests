@@ -1,10 +1,12 @@
 import ./legacy { Legacy, Quota }
-import ./samples { survey_of }
+import ./samples { Unit, survey_of }
 
-fn skewed() -> Survey { survey_of([(1, 10), (2, 11), (3, 12), (90, 5000)], 2, 2) }
+fn skewed(unit: Unit = :ones) -> Survey {
+  survey_of([(1, 10), (2, 11), (3, 12), (90, 5000)], 2, 2, unit)
+}
 
 test "the search's design is chosen if its error is less" {
-  comparison = Comparison.of(skewed())
+  comparison = Comparison.of(skewed(each(Unit.all)))
   expect comparison.old_design.bands.map(band => band.members) == [2, 2]
   expect comparison.new_design.bands.map(band => band.members) == [3, 1]
 }

@@ -1,4 +1,5 @@
 // These tests call the real Python module.
+import ./samples { Unit }
 
 fn quotas(pairs: [(Size, Size)]) -> List<Quota> {
   pairs.map(((largest, sample)) => Quota { largest, sample })
@@ -28,22 +29,23 @@ test "a band whose share is below one still gets a sample" {
 
 // This uses no formula for the error. It draws every sample that the design allows.
 test "the error is the spread of the estimate over all possible samples" {
-  small = [10.0, 14.0, 31.0]
-  large = [200.0, 260.0, 410.0, 900.0]
+  unit = each(Unit.all)
+  small = [10, 14, 31].map(amount => unit.figure(amount))
+  large = [200, 260, 410, 900].map(amount => unit.figure(amount))
   var squared_misses = List<F64>()
   for one in small {
     for i in 0..4 {
       for j in 0..i {
         estimate = 3.0 * one + 2.0 * (large[i] + large[j])
-        squared_misses.push((estimate - 1825.0).powi(2))
+        squared_misses.push((estimate - unit.figure(1825)).powi(2))
       }
     }
   }
 
   expected = (squared_misses.sum() / F64(squared_misses.size)).sqrt()
-  figures = [10.0, 200.0, 14.0, 260.0, 31.0, 410.0, 900.0]
+  figures = [10, 200, 14, 260, 31, 410, 900].map(amount => unit.figure(amount))
   error = Legacy.standard_error([1, 4, 2, 5, 3, 6, 7], figures, quotas([(3, 1), (7, 2)]))
-  expect (error - expected).abs() < 1e-9
+  expect (error - expected).abs() < 1e-9 / unit.divisor
 }
 
 test "a band adds no error if it's surveyed in full, or its figures are all the same" {

@@ -7,6 +7,11 @@ test "the columns are found by name, and the others are ignored" {
   expect read_list(text) == [Lodging { size: 4, figure: 310.5 }, Lodging { size: 0, figure: 0.0 }]
 }
 
+test "a figure keeps all of its decimals" {
+  text = "size,last_year\n1,0.1\n2,1234567.891234\n3,2.5e-7\n4,.75\n"
+  expect read_list(text).map(lodging => F64(lodging.figure)) == [0.1, 1234567.891234, 2.5e-7, 0.75]
+}
+
 test "a missing column is named" {
   expect read_list("size,nights\n1,2\n") fails :missing_column("last_year")
   expect read_list("") fails :missing_column("size")

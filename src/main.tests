@@ -54,6 +54,30 @@ test "both designs are printed with their errors" with scenarios {
   })
 }
 
+test "takings in millions give the same designs, with errors in millions" with scenarios {
+  millions = """
+    size,takings
+    2,0.0001
+    2,0.00012
+    4,0.0002
+    6,0.00026
+    10,0.0005
+    12,0.00064
+    200,0.02
+    450,0.061
+    """
+
+  with_tool(() => {
+    write_file("millions.csv", millions)
+    expected = run_command("island.csv --budget 4 --bands 2").stdout
+      .replace("82,820", "0.08282")
+      .replace("56,979", "0.05698")
+      .replace("719.4", "0.0007194")
+    expect run_command("millions.csv --budget 4 --bands 2 --figure-column takings")
+      == CommandResult { stdout: expected }
+  })
+}
+
 test "if everyone is surveyed, there's no error and nothing to improve" with scenarios {
   with_tool(() => {
     expect run_command("island.csv --budget 8").stdout.ends_with(

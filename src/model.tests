@@ -1,12 +1,16 @@
 // A slow, plain search that shares no code with the real one.
 import ./survey { Survey }
 
-fn band_variance(figures: [F64], sample: Int) -> F64 {
-  if sample == figures.size { return 0.0 }
-  members = F64(figures.size)
-  mean = figures.sum() / members
-  spread = figures.sum(figure => (figure - mean).powi(2)) / (members - 1.0)
-  members * members * (1.0 - F64(sample) / members) * spread / F64(sample)
+// The variance of the figures, from the difference between every two. A mean would be rounded, and
+// give equal figures with decimals a variance above 0.
+fn spread_of(figures: [F64]) -> F64 {
+  if figures.size == 1 { return 0.0 }
+  squares = figures.sum(one => figures.sum(other => (one - other).powi(2)))
+  squares / F64(2 * figures.size * (figures.size - 1))
+}
+
+fn band_variance(members: Int, spread: F64, sample: Int) -> F64 {
+  F64(members * members) * (1.0 - F64(sample) / F64(members)) * spread / F64(sample)
 }
 
 // The least error of any design that follows the rules. It tries every first band with every
@@ -22,9 +26,9 @@ pub fn least_error(survey: Survey) -> F64 {
     for first in 0..sizes.size {
       for last in first..sizes.size {
         members = survey.lodgings.filter(lodging => sizes[first] <= lodging.size <= sizes[last])
-        figures = members.map(lodging => F64(lodging.figure))
-        for sample in 1..=min(figures.size, survey.budget) {
-          variance = band_variance(figures, sample)
+        spread = spread_of(members.map(lodging => F64(lodging.figure)))
+        for sample in 1..=min(members.size, survey.budget) {
+          variance = band_variance(members.size, spread, sample)
           for samples in sample..=survey.budget {
             total = variance + fewer_bands[last + 1][samples - sample]
             least[first][samples] = min(least[first][samples], total)

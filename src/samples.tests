@@ -2,8 +2,18 @@
 import ./lodgings { Lodging }
 import ./survey { Survey }
 
-pub fn survey_of(rows: [(Int, Int)], budget: Int, bands: Int) -> Survey {
-  lodgings = rows.map(((size, figure)) => Lodging { size, figure: F64(figure) })
+// What a list's figures are counted in. In any unit but the first, they have decimals.
+pub table Unit | divisor: F64 {
+  ones         | 1.0
+  hundreds     | 100.0
+  millions     | 1e6
+  trillions    | 1e12
+}
+
+pub fn Unit.figure(self, amount: Int) -> F64 { F64(amount) / @divisor }
+
+pub fn survey_of(rows: [(Int, Int)], budget: Int, bands: Int, unit: Unit = :ones) -> Survey {
+  lodgings = rows.map(((size, amount)) => Lodging { size, figure: unit.figure(amount) })
   Survey.of(lodgings, budget, bands) else panic("the budget is too large")
 }
 
@@ -12,9 +22,9 @@ pub type SmallSize = Int where 0 <= it <= 6
 pub type SmallRows = List<(SmallSize, u16)> where 1 <= it.size <= 12
 
 // A small survey that can be generated.
-pub data SmallCase { rows: SmallRows, budget: u8, bands: u8 }
+pub data SmallCase { rows: SmallRows, budget: u8, bands: u8, unit: Unit }
 
 pub fn SmallCase.survey(self) -> Survey {
   rows = @rows.map(((size, figure)) => (Int(size), Int(figure)))
-  survey_of(rows, 1 + Int(@budget) % rows.size, 1 + Int(@bands) % 5)
+  survey_of(rows, 1 + Int(@budget) % rows.size, 1 + Int(@bands) % 5, @unit)
 }

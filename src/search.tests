@@ -1,7 +1,7 @@
 import random
 import ./design { Design }
 import ./model
-import ./samples { SmallCase, survey_of }
+import ./samples { SmallCase, Unit, survey_of }
 
 fn pairs(survey: Survey) -> List<(Int, Int)> {
   propose(survey).quotas.map(quota => (Int(quota.largest), Int(quota.sample)))
@@ -19,7 +19,7 @@ const guesthouses_and_resorts: List<(Int, Int)> = [
 ]
 
 test "every large resort is surveyed if that's best" {
-  expect pairs(survey_of(guesthouses_and_resorts, 5, 2)) == [(6, 2), (700, 3)]
+  expect pairs(survey_of(guesthouses_and_resorts, 5, 2, each(Unit.all))) == [(6, 2), (700, 3)]
 }
 
 test "the smallest and the largest budget need only one band" {
@@ -62,6 +62,7 @@ type Shape = skewed | unrelated | mostly_closed | tied | extreme
 test "no design has less error, at any budget" {
   shape = each(Shape.all)
   bands = each(2, 3, 5)
+  unit = each(Unit.ones, Unit.millions)
   var rng = random.new(u64(bands))
   rows = List.filled_by(36, _ => {
     size = 1 + rng.below(1 + rng.below(20))
@@ -76,13 +77,17 @@ test "no design has less error, at any budget" {
     (size, figure)
   })
 
-  for budget in 1..=rows.size { expect_least_error(survey_of(rows, budget, bands)) }
+  for budget in 1..=rows.size { expect_least_error(survey_of(rows, budget, bands, unit)) }
 }
 
 // A list like this has very many plans that are nearly as good as the best.
-fn regular_survey() -> Survey { survey_of(List.filled_by(60, at => (at, 10 * at)), 40, 3) }
+fn regular_survey(unit: Unit = :ones) -> Survey {
+  survey_of(List.filled_by(60, at => (at, 10 * at)), 40, 3, unit)
+}
 
-test "the best design is found among many near ties" { expect_least_error(regular_survey()) }
+test "the best design is found among many near ties" {
+  expect_least_error(regular_survey(each(Unit.all)))
+}
 
 test "a search that runs out of steps says so, and its design still follows the rules" {
   proposal = propose(regular_survey(), max_steps: each(0, 100, 5000))

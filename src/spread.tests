@@ -1,4 +1,5 @@
 import ./legacy { Legacy, Quota }
+import ./samples { Unit }
 
 type Figures = List<u16> where 1 <= it.size <= 6
 
@@ -8,12 +9,15 @@ fn spread_of(figures: [F64]) -> Spread {
   spread
 }
 
-fn floats(figures: [u16]) -> List<F64> { figures.map(figure => F64(figure)) }
+fn floats(figures: [u16], unit: Unit = :ones) -> List<F64> {
+  figures.map(amount => unit.figure(amount))
+}
 
 test "merged bands have the Python module's variance" (first: Figures, second: Figures, pick: u8) {
-  var merged = spread_of(floats(first))
-  merged.add(spread_of(floats(second)))
-  figures = floats(first + second)
+  unit = each(Unit.all)
+  var merged = spread_of(floats(first, unit))
+  merged.add(spread_of(floats(second, unit)))
+  figures = floats(first + second, unit)
   sample = 1 + Int(pick) % figures.size
 
   error = Legacy.standard_error(figures.map(_ => 1), figures, [Quota { largest: 1, sample }])
