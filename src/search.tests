@@ -40,9 +40,30 @@ test "the search's design passes the check for any survey" (case: SmallCase) {
   expect Design.of(survey, propose(survey).quotas) succeeds
 }
 
-test "the order of the list doesn't matter" (case: SmallCase) {
-  backward = SmallCase { ..case, rows: case.rows.reversed() }
-  expect propose(backward.survey()) == propose(case.survey())
+test "the order of the list doesn't matter" (case: SmallCase, seed: u64) {
+  var shuffled = copy case.rows, rng = random.new(seed)
+  rng.shuffle(edit shuffled)
+  for rows in [case.rows.reversed(), shuffled] {
+    reordered = SmallCase { ..case, rows }.survey()
+    expect propose(reordered) == propose(case.survey())
+
+    // A difference in the last bit seldom changes a design, so look at what the search starts from.
+    expect group_by_size(reordered) == group_by_size(case.survey())
+  }
+}
+
+// Both sizes have the same spread, so either could take the third sample.
+test "the order of the list doesn't settle a tie" {
+  amounts = [10, 20, 70, 130, 290]
+  small = amounts.map(amount => (1, amount))
+  large = amounts.map(amount => (2, 1000 + amount))
+  unit = each(Unit.all)
+  var rows = small + large, rng = random.new(1)
+  expected = pairs(survey_of(rows, 3, 2, unit))
+  for _ in 0..50 {
+    rng.shuffle(edit rows)
+    expect pairs(survey_of(rows, 3, 2, unit)) == expected
+  }
 }
 
 fn expect_least_error(survey: Survey) {
