@@ -2,8 +2,9 @@
 import csv
 
 // Last year's figure, such as guest nights or takings. The upper limit keeps whole figures exact,
-// and their squares far from overflowing.
-pub type Figure = F64 where 0.0 <= it <= 1e15
+// and their squares far from overflowing. -0 is left out, so that figures which tie in a sort are
+// the same to the last bit.
+pub type Figure = F64 where 0.0 <= it <= 1e15 and it.bits() != F64(-0.0).bits()
 
 // A size is a count, such as rooms or beds.
 pub data Lodging { size: Size, figure: Figure }
@@ -52,4 +53,7 @@ fn find_column(headings: [Text], wanted: Str) -> Size {
 
 fn parse_size(cell: Str) -> Size? { Size.of(try cell.trim().to_int()) }
 
-fn parse_figure(cell: Str) -> Figure? { Figure.of(try cell.trim().to_float()) }
+fn parse_figure(cell: Str) -> Figure? {
+  number = try cell.trim().to_float()
+  Figure.of(if number == 0.0 { 0.0 } else { number })  // A spreadsheet may write 0 as -0.00.
+}

@@ -12,6 +12,10 @@ test "a figure keeps all of its decimals" {
   expect read_list(text).map(lodging => F64(lodging.figure)) == [0.1, 1234567.891234, 2.5e-7, 0.75]
 }
 
+test "a zero with a minus sign is read as 0" {
+  expect read_list("size,last_year\n1,-0.00\n")[0].figure.bits() == 0
+}
+
 test "a missing column is named" {
   expect read_list("size,nights\n1,2\n") fails :missing_column("last_year")
   expect read_list("") fails :missing_column("size")

@@ -5,6 +5,7 @@
 // needs.
 import ./exact { Outcome }
 import ./legacy { Quota }
+import ./lodgings { Lodging }
 import ./pricing { Costs, Plan }
 import ./spread { Spread, allocate }
 import ./survey { Survey }
@@ -18,21 +19,40 @@ pub const default_steps = 5_000_000_000
 pub data Proposal { quotas: List<Quota>, is_complete: Bool }
 
 pub fn propose(survey: Survey, max_steps: Size = default_steps) -> Proposal {
-  (sizes, groups) = group_by_size(survey)
-  outcome = best_plan(groups, min(survey.max_bands, groups.size), survey.budget, max_steps)
+  propose_for_sorted(survey.sorted_lodgings(), survey.max_bands, survey.budget, max_steps)
+}
+
+// The same lodgings in another order get the same proposal, even if the steps run out.
+pub proof fn order_is_ignored(one: Survey, other: Survey, max_steps: Size) {
+  require is_permutation(one.lodgings, other.lodgings)
+  require one.budget == other.budget and one.max_bands == other.max_bands
+
+  claim if propose(one, max_steps) returns first and propose(other, max_steps) returns second {
+    first == second
+  }
+
+  prove identical(one.sorted_lodgings(), other.sorted_lodgings())
+}
+
+fn propose_for_sorted(
+  lodgings: [Lodging],
+  max_bands: Size,
+  budget: Int,
+  max_steps: Size,
+) -> Proposal {
+  (sizes, groups) = group_by_size(lodgings)
+  outcome = best_plan(groups, min(max_bands, groups.size), budget, max_steps)
   ends = outcome.plan.ends
-  samples = allocate(bands_of(groups, ends), survey.budget)
+  samples = allocate(bands_of(groups, ends), budget)
   quotas =
     List.filled_by(ends.size, at => Quota { largest: sizes[ends[at] - 1], sample: samples[at] })
   Proposal { quotas, is_complete: outcome.is_complete }
 }
 
 // Returns each size in rising order, and the spread of the lodgings that have it.
-fn group_by_size(survey: Survey) -> (List<Size>, List<Spread>) {
+fn group_by_size(lodgings: [Lodging]) -> (List<Size>, List<Spread>) {
   var sizes = List<Size>(), groups = List<Spread>()
-
-  // Sorting by figure too keeps the list's order from changing how sums are rounded.
-  for lodging in survey.lodgings.sorted_by(each => (each.size, each.figure)) {
+  for lodging in lodgings {
     if sizes.last() != lodging.size {
       sizes.push(lodging.size)
       groups.push(Spread {})

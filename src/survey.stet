@@ -26,3 +26,8 @@ pub fn Survey.of(take lodgings: List<Lodging>, budget: Count, bands: Count) -> S
 pub fn Survey.sizes(self) -> List<Int> { @lodgings.map(lodging => Int(lodging.size)) }
 
 pub fn Survey.figures(self) -> List<F64> { @lodgings.map(lodging => F64(lodging.figure)) }
+
+// Sorting by figure too keeps the list's order from changing how sums are rounded.
+pub fn Survey.sorted_lodgings(self) -> List<Lodging> {
+  @lodgings.sorted_by(lodging => (lodging.size, lodging.figure))
+}
