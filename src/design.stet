@@ -27,21 +27,39 @@ pub spec fn follows_rules(bands: [Band], survey: Survey) -> Bool {
     and bands.size <= survey.max_bands
 }
 
+// The bands are the ones that the Python module means by these quotas, with the same samples.
+pub spec fn matches_quotas(bands: [Band], quotas: [Quota]) -> Bool {
+  bands.size == quotas.size and every at, band in bands {
+    band.smallest == (if at == 0 { 0 } else { quotas[at - 1].largest + 1 })
+      and band.largest == quotas[at].largest
+      and band.sample == quotas[at].sample
+  }
+}
+
+// The design's error is what the Python module answered for its bands and this survey's lodgings.
+pub spec fn has_legacy_error(design: Design, survey: Survey) -> Bool {
+  any Legacy.standard_error(sizes, figures, quotas) returned error {
+    error == design.error
+      and sizes == survey.lodgings.map(lodging => Int(lodging.size))
+      and identical(figures, survey.lodgings.map(lodging => F64(lodging.figure)))
+      and matches_quotas(design.bands, quotas)
+  }
+}
+
+// The design is the one that the Python module chose for this survey's sizes, bands and budget.
+pub spec fn is_legacy_choice(design: Design, survey: Survey) -> Bool {
+  any Legacy.equal_design(sizes, bands, budget) returned quotas {
+    sizes == survey.lodgings.map(lodging => Int(lodging.size))
+      and bands == survey.max_bands
+      and budget == survey.budget
+      and matches_quotas(design.bands, quotas)
+  }
+}
+
 pub fn Design.of(survey: Survey, quotas: [Quota]) -> Design {
   claim if succeeds { follows_rules(result.bands, survey) }
-
-  // The error is the Python module's answer for these bands and this survey's lodgings.
-  claim if succeeds {
-    any Legacy.standard_error(sizes, figures, asked) returned error {
-      error == result.error
-        and sizes == survey.lodgings.map(lodging => Int(lodging.size))
-        and identical(figures, survey.lodgings.map(lodging => F64(lodging.figure)))
-        and asked.size == result.bands.size
-        and every at, band in result.bands {
-          asked[at].largest == band.largest and asked[at].sample == band.sample
-        }
-    }
-  }
+  claim if succeeds { matches_quotas(result.bands, quotas) }
+  claim if succeeds { has_legacy_error(result, survey) }
 
   bands = lay_out(survey, quotas)
   if not is_valid(bands, survey) { fail BrokenRule {} }
@@ -69,6 +87,8 @@ fn is_valid(bands: [Band], survey: Survey) -> Bool {
 
 pub fn Design.equal_bands(survey: Survey) -> Design {
   claim if succeeds { follows_rules(result.bands, survey) }
+  claim if succeeds { is_legacy_choice(result, survey) }
+  claim if succeeds { has_legacy_error(result, survey) }
 
   Design.of(survey, Legacy.equal_design(survey.sizes(), survey.max_bands, survey.budget))
 }
