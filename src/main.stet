@@ -25,6 +25,33 @@ Options is cli.Cli {
 // The ways that a run can fail. Each one holds the message for the user.
 type Failure = bad_input(Text) | no_design(Text) | write_failed(Text)
 
+// The survey has every lodging that was parsed from the user's file, and the user's limits.
+spec fn is_requested(request: Survey, options: Options) -> Bool {
+  is_the_list = any io.read(path, _) returned bytes {
+    path == options.file.path() and any lodgings.parse(text, columns) returned listed {
+      text == bytes.utf8_lossy()
+        and columns.size == options.size_column
+        and columns.figure == options.figure_column
+        and identical(request.lodgings, listed)
+    }
+  }
+
+  is_the_list
+    and request.budget == options.budget
+    and request.max_bands == min(options.bands, options.budget)
+}
+
+// Apart from the help, all that's ever printed is the report on the survey that was asked for.
+claim never uses Stdout except [io.write_stdout, cli.read, cli.report]
+
+claim before io.write_stdout(output) {
+  any cli.read<Options>(_, _, _, _, _) returned options {
+    any Comparison.of(request, _) returned designs {
+      is_requested(request, options) and output == report.text(request, designs).bytes
+    }
+  }
+}
+
 fn read_survey(options: Options) -> Survey {
   bytes = io.read(options.file.path()) catch e { fail Failure.bad_input("{e}") }
 
@@ -59,6 +86,9 @@ fn report_error(exit_code: u8, message: Str) -> u8 {
 }
 
 fn main() -> u8 {
+  // Unless it only showed the help, a run that exits with 0 has written its report.
+  claim if result == 0 { cli.read<Options> failed _ or io.write_stdout returned _ }
+
   options = cli.read<Options>("size-bands") catch e { return cli.report(e) }
   run(options) catch failure {
     return match failure {
