@@ -1,5 +1,6 @@
 // These tests run the real main on a simulated machine.
-import server/scenarios { CommandResult, run_command, write_file }
+import server/scenarios { CommandResult, run_command, start_command, write_file }
+import ./legacy { Legacy, Quota }
 
 const island = """
   name,size,last_year
@@ -123,5 +124,33 @@ test "a budget that can't be spent is refused" with scenarios {
     expect run_command("island.csv --budget 0").exit_code == 2
     expect run_command("island.csv --budget 4 --bands 0").exit_code == 2
     expect run_command("island.csv").exit_code == 2
+  })
+}
+
+test "nothing is printed if a design breaks a rule" with scenarios {
+  // This leaves out the largest resort.
+  Legacy.equal_design.answer_next([Quota { largest: 200, sample: 4 }])
+  message = "size-bands: a design broke the survey's rules, so none is shown\n"
+  with_tool(() => {
+    expect run_command("island.csv --budget 4") == CommandResult { exit_code: 1, stderr: message }
+  })
+}
+
+test "nothing is printed if the Python module fails" with scenarios {
+  // It's asked once for each design.
+  if each(false, true) { Legacy.standard_error.answer_next(5.0) }
+  Legacy.standard_error.answer_next(glue.LibraryError { message: "division by zero" })
+  message = "size-bands: the Python module failed: division by zero\n"
+  with_tool(() => {
+    expect run_command("island.csv --budget 4") == CommandResult { exit_code: 1, stderr: message }
+  })
+}
+
+test "a report that can't be written is a failure" with scenarios {
+  with_tool(() => {
+    tool = start_command("island.csv --budget 4", has_piped_output: true)
+    tool.close_output()
+    expect tool.wait_for_exit(1s) == 3
+    expect tool.stderr().starts_with("size-bands: the output is incomplete: ")
   })
 }
