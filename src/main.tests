@@ -79,6 +79,17 @@ test "takings in millions give the same designs, with errors in millions" with s
   })
 }
 
+// Added up in the second order, these come to just under 1,000.5.
+test "the order of the list doesn't change how the total is rounded" with scenarios {
+  with_tool(() => {
+    write_file("one.csv", "size,last_year\n1,0.01\n2,0.06\n3,1000.43\n")
+    write_file("other.csv", "size,last_year\n3,1000.43\n2,0.06\n1,0.01\n")
+    report = run_command("one.csv --budget 2")
+    expect report.stdout.starts_with("Surveying 2 of 3 lodgings. Last year's total was 1,001.\n")
+    expect run_command("other.csv --budget 2") == report
+  })
+}
+
 test "if everyone is surveyed, there's no error and nothing to improve" with scenarios {
   with_tool(() => {
     expect run_command("island.csv --budget 8").stdout.ends_with(

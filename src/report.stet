@@ -8,7 +8,7 @@ const stopped_early =
   "Too many designs were nearly tied to try them all, so a better one may exist.\n"
 
 pub fn text(survey: Survey, designs: Comparison) -> Text {
-  total = survey.figures().sum()
+  total = survey.figures().sorted().sum()  // The order of a sum affects its rounding.
   lodgings = survey.lodgings.size.with_noun("lodging", "lodgings").with_commas()
   heading = "Surveying {survey.budget.with_commas()} of {lodgings}. "
     + "Last year's total was {amount(total)}.\n"
