@@ -16,6 +16,10 @@ test "a zero with a minus sign is read as 0" {
   expect read_list("size,last_year\n1,-0.00\n")[0].figure.bits() == 0
 }
 
+test "rows that are alike are different lodgings" {
+  expect read_list("size,last_year\n2,7\n2,7\n") == List.filled(2, Lodging { size: 2, figure: 7.0 })
+}
+
 test "a missing column is named" {
   expect read_list("size,nights\n1,2\n") fails :missing_column("last_year")
   expect read_list("") fails :missing_column("size")

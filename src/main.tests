@@ -1,6 +1,8 @@
 // These tests run the real main on a simulated machine.
 import server/scenarios { CommandResult, run_command, start_command, write_file }
 import ./legacy { Legacy, Quota }
+import ./printed
+import ./samples { SmallCase }
 
 const island = """
   name,size,last_year
@@ -87,6 +89,29 @@ test "the order of the list doesn't change how the total is rounded" with scenar
     report = run_command("one.csv --budget 2")
     expect report.stdout.starts_with("Surveying 2 of 3 lodgings. Last year's total was 1,001.\n")
     expect run_command("other.csv --budget 2") == report
+  })
+}
+
+fn csv_of(listed: [lodgings.Lodging]) -> Text {
+  "size,last_year\n" + listed.map(lodging => "{lodging.size},{lodging.figure}\n").join("")
+}
+
+test "any report is true of its list, and the same in reverse" (case: SmallCase) with scenarios {
+  request = case.survey()
+  options = "--budget {request.budget} --bands {request.max_bands}"
+  with_tool(() => {
+    write_file("list.csv", csv_of(request.lodgings))
+    write_file("reversed.csv", csv_of(request.lodgings.reversed()))
+    outcome = run_command("list.csv {options}")
+    expect outcome.exit_code == 0 and outcome.stderr == ""
+    printed.expect_report(outcome.stdout, request)
+    expect run_command("reversed.csv {options}") == outcome
+  })
+}
+
+test "there are four bands unless another number is asked for" with scenarios {
+  with_tool(() => {
+    expect run_command("island.csv --budget 5") == run_command("island.csv --budget 5 --bands 4")
   })
 }
 

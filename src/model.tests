@@ -13,6 +13,11 @@ fn band_variance(members: Int, spread: F64, sample: Int) -> F64 {
   F64(members * members) * (1.0 - F64(sample) / F64(members)) * spread / F64(sample)
 }
 
+// The error of a design, given each band's figures and sample.
+pub fn error_of(bands: [(List<F64>, Int)]) -> F64 {
+  bands.sum(((figures, sample)) => band_variance(figures.size, spread_of(figures), sample)).sqrt()
+}
+
 // The least error of any design that follows the rules. It tries every first band with every
 // sample, after working out the same for the larger lodgings with one band fewer.
 pub fn least_error(survey: Survey) -> F64 {

@@ -1,0 +1,75 @@
+// Reads a report back as its user would, and checks it against the list.
+import ./model
+import ./survey { Survey }
+
+data Row { smallest: Int, largest: Int, members: Int, sample: Int, is_in_full: Bool }
+
+fn number(word: Str) -> Int {
+  word.replace(",", "").to_int() else panic("{word} isn't a number")
+}
+
+fn read_row(line: Str) -> Row {
+  is_in_full = line.ends_with("  all")
+  words = line.trim_suffix("  all").words().list()
+  (smallest, largest) = match words[1..words.size - 2] {
+    ["up", "to", last] => (0, number(last))
+    [first, "to", last] => (number(first), number(last))
+    [only] => (number(only), number(only))
+    else => panic("{line} has no sizes")
+  }
+
+  members = number(words[words.size - 2])
+  Row { smallest, largest, members, sample: number(words[words.size - 1]), is_in_full }
+}
+
+// Expects the number after the label to be `exact`, rounded to at least four digits.
+fn expect_amount(line: Str, label: Str, exact: F64) {
+  word = line.cut_text(label).1?.words().first() else panic("{line} has no amount")
+  printed = word.trim_suffix(".").replace(",", "").to_float() else panic("{word} isn't a number")
+  expect (printed - exact).abs() <= min(5e-4 * exact, 0.5) + 1e-12 * exact
+}
+
+// Checks one design's rules and its printed error, and returns the error in full.
+fn checked_error(section: Str, survey: Survey) -> F64 {
+  lines = section.lines()
+  rows = lines[2..lines.size - 1].map(line => read_row(line))
+  expect rows.size <= survey.max_bands
+  expect rows.sum(row => row.sample) == survey.budget
+  for lodging in survey.lodgings {
+    expect rows.count(row => row.smallest <= lodging.size <= row.largest) == 1
+  }
+
+  var bands = List<(List<F64>, Int)>()
+  for row in rows {
+    members = survey.lodgings.filter(lodging => row.smallest <= lodging.size <= row.largest)
+    expect 1 <= row.sample <= row.members and row.members == members.size
+    expect row.is_in_full == (row.sample == row.members)
+    bands.push((members.map(lodging => F64(lodging.figure)), row.sample))
+  }
+
+  error = model.error_of(bands)
+  expect_amount(lines[lines.size - 1], "Standard error: ", error)
+  error
+}
+
+pub fn expect_report(report: Str, survey: Survey) {
+  [heading, old_design, new_design, verdict] =
+    report.split_text("\n\n").list() else panic("a report has four parts")
+
+  expect heading.starts_with("Surveying {survey.budget} of {survey.lodgings.size} lodging")
+  expect_amount(heading, "total was ", survey.lodgings.sum(lodging => F64(lodging.figure)))
+
+  expect old_design.starts_with("Old design") and new_design.starts_with("New design")
+  old_error = checked_error(old_design, survey)
+  new_error = checked_error(new_design, survey)
+  least = model.least_error(survey)
+  expect (new_error - least).abs() <= 1e-9 * least
+
+  if new_design.lines()[1..] == old_design.lines()[1..] {
+    expect verdict == "The search found nothing better, so the old design stands.\n"
+  } else {
+    share = verdict.trim_prefix("The new design's error is ").trim_suffix("% lower.\n").to_float()
+    expect share is some(percent)
+      and (percent - 100.0 * (1.0 - new_error / old_error)).abs() <= 0.005 + 1e-9
+  }
+}
