@@ -1,5 +1,6 @@
 import random
 import ./design { Design }
+import ./lodgings { Lodging }
 import ./model
 import ./samples { SmallCase, Unit, survey_of }
 
@@ -76,6 +77,16 @@ fn expect_least_error(survey: Survey) {
 
 test "no design has less error, in a small survey" (case: SmallCase) {
   expect_least_error(case.survey())
+}
+
+type AnyLodgings = List<Lodging> where 1 <= it.size <= 10
+
+test "any sizes and figures that can be read get two designs" (lodgings: AnyLodgings, pick: u8) {
+  for budget in 1..=lodgings.size {
+    survey = Survey.of(lodgings, budget, 1 + Int(pick) % 5) else panic("the budget fits")
+    expect Design.equal_bands(survey) succeeds
+    expect Design.of(survey, propose(survey).quotas) succeeds
+  }
 }
 
 type Shape = skewed | unrelated | mostly_closed | tied | extreme
