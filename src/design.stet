@@ -27,6 +27,21 @@ pub spec fn follows_rules(bands: [Band], survey: Survey) -> Bool {
     and bands.size <= survey.max_bands
 }
 
+// The printed memberships add up to the whole list, so no lodging is lost or counted twice.
+pub proof fn members_add_up(bands: [Band], survey: Survey) {
+  require follows_rules(bands, survey)
+
+  claim bands.sum(band => band.members) == survey.lodgings.size
+
+  sum_by_rows_or_columns(
+    bands,
+    survey.lodgings,
+    (band, lodging) => if band.smallest <= lodging.size <= band.largest { 1 } else { 0 },
+    band => band.members,
+    _ => 1,
+  )
+}
+
 // The bands are the ones that the Python module means by these quotas, with the same samples.
 pub spec fn matches_quotas(bands: [Band], quotas: [Quota]) -> Bool {
   bands.size == quotas.size and every at, band in bands {
@@ -60,6 +75,9 @@ pub fn Design.of(survey: Survey, quotas: [Quota]) -> Design {
   claim if succeeds { follows_rules(result.bands, survey) }
   claim if succeeds { matches_quotas(result.bands, quotas) }
   claim if succeeds { has_legacy_error(result, survey) }
+
+  // Only a design that breaks a rule is refused.
+  claim if fails BrokenRule(_) { not follows_rules(lay_out(survey, quotas), survey) }
 
   bands = lay_out(survey, quotas)
   if not is_valid(bands, survey) { fail BrokenRule {} }

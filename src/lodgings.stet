@@ -33,6 +33,17 @@ pub fn parse(text: Str, columns: Columns) -> List<Lodging> {
   var reader = csv.named_reader(text, ',') catch e { fail ListError.not_csv(e) }
   size_at = find_column(reader.names, columns.size)
   figure_at = find_column(reader.names, columns.figure)
+  read_rows(edit reader, size_at, figure_at)
+}
+
+fn read_rows(edit reader: csv.Reader, size_at: Size, figure_at: Size) -> List<Lodging> {
+  // It reads to the end, and each row gives one lodging. The last call is the one that finds no
+  // row.
+  claim if succeeds {
+    csv.Reader.next never failed
+      and last csv.Reader.next returned false
+      and result.size == csv.Reader.next.calls.size - 1
+  }
 
   var lodgings = List<Lodging>()
   while (reader.next() catch e { fail ListError.not_csv(e) }) {
