@@ -86,6 +86,12 @@ pub fn Design.of(survey: Survey, quotas: [Quota]) -> Design {
 
 // Starts each band just above the one before it, and counts its members.
 fn lay_out(survey: Survey, quotas: [Quota]) -> List<Band> {
+  // The claim about what's refused calls this too, so a slip here would otherwise get past it.
+  claim matches_quotas(result, quotas)
+  claim every band in result {
+    band.members == survey.lodgings.count(lodging => band.smallest <= lodging.size <= band.largest)
+  }
+
   List.filled_by(quotas.size, at => {
     smallest = if at == 0 { 0 } else { quotas[at - 1].largest + 1 }
     Quota { largest, sample } = quotas[at]
