@@ -21,4 +21,10 @@ Rules 1 to 4 hold for both designs.
 
 ## Other rules
 - The search stops after a fixed amount of work and not a fixed time, so the same list always gives
-  the same design, in any order and on any machine.
+  the same design, in any order and on any machine. The printed total doesn't depend on the order
+  either.
+- A cut of the old design that falls among equal sizes moves to the nearer end of them, or to the
+  upper end if both are as near.
+- The old design's counts are as near to proportional as whole counts of at least 1 can be. In a
+  tie, the band with the smaller sizes is the first to gain a spare sample, or to give one up.
+- A figure is from 0 to 10^15, and may have decimals. -0 is read as 0.
