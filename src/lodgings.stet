@@ -30,6 +30,8 @@ pub fn ListError.message(self) -> Text {
 // Returns a lodging for each row. A row that can't be read fails the whole list, since a lodging
 // that was skipped would be in no band.
 pub fn parse(text: Str, columns: Columns) -> List<Lodging> {
+  claim if succeeds { last read_rows returned rows and identical(result, rows) }
+
   var reader = csv.named_reader(text, ',') catch e { fail ListError.not_csv(e) }
   size_at = find_column(reader.names, columns.size)
   figure_at = find_column(reader.names, columns.figure)
