@@ -60,6 +60,12 @@ fn read_rows(edit reader: csv.Reader, size_at: Size, figure_at: Size) -> List<Lo
 }
 
 fn find_column(headings: [Text], wanted: Str) -> Size {
+  // The column has that name, and no other one does.
+  claim if succeeds {
+    result < headings.size
+      and every at, heading in headings { (heading.trim() == wanted.trim()) == (at == result) }
+  }
+
   headings.find_where(heading => heading.trim() == wanted)
     else fail ListError.missing_column(wanted)
 }
