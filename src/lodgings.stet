@@ -15,6 +15,7 @@ pub data Columns { size: Str, figure: Str }
 pub type ListError =
   | not_csv(csv.ParseError)
   | missing_column(Text)
+  | repeated_column(Text)
   | bad_size(line: Int, cell: Text)
   | bad_figure(line: Int, cell: Text)
 
@@ -22,6 +23,7 @@ pub fn ListError.message(self) -> Text {
   match self {
     :not_csv(error) => "line {error.line}: {error.kind.message()}"
     :missing_column(heading) => "there's no column named \"{heading}\""
+    :repeated_column(heading) => "there's more than one column named \"{heading}\""
     :bad_size(line, cell) => "line {line}: the size \"{cell}\" isn't a whole number from 0 to 2^56"
     :bad_figure(line, cell) => "line {line}: the figure \"{cell}\" isn't a number from 0 to 10^15"
   }
@@ -59,6 +61,7 @@ fn read_rows(edit reader: csv.Reader, size_at: Size, figure_at: Size) -> List<Lo
   lodgings
 }
 
+// Spaces around a name don't count.
 fn find_column(headings: [Text], wanted: Str) -> Size {
   // The column has that name, and no other one does.
   claim if succeeds {
@@ -66,8 +69,14 @@ fn find_column(headings: [Text], wanted: Str) -> Size {
       and every at, heading in headings { (heading.trim() == wanted.trim()) == (at == result) }
   }
 
-  headings.find_where(heading => heading.trim() == wanted)
+  name = wanted.trim()
+  found = headings.find_where(heading => heading.trim() == name)
     else fail ListError.missing_column(wanted)
+  if headings.find_last_where(heading => heading.trim() == name) != found {
+    fail ListError.repeated_column(wanted)
+  }
+
+  found
 }
 
 fn parse_size(cell: Str) -> Size? { Size.of(try cell.trim().to_int()) }

@@ -25,6 +25,11 @@ test "a missing column is named" {
   expect read_list("") fails :missing_column("size")
 }
 
+test "a column can be named just as the list spells it, with its spaces" {
+  expect parse("beds ,nights\n3,90\n", Columns { size: "beds ", figure: "nights" })
+    == [Lodging { size: 3, figure: 90.0 }]
+}
+
 test "a size has to be a count" {
   cell = each("", "-1", "2.5", "ten", "72057594037927937")
   expect read_list("size,last_year\n1,1\n{cell},1\n") fails :bad_size(3, _)
