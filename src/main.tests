@@ -138,6 +138,18 @@ test "a name in Latin-1 doesn't spoil the list" with scenarios {
   })
 }
 
+test "columns that aren't read can share a name" with scenarios {
+  // The second pair are different Greek words in Windows-1253, but alike once they're made UTF-8.
+  headings =
+    each(concat(["note,note"]), concat([[0xcd, 0xe7, 0xf3, 0xdf, ',', 0xd0, 0xfc, 0xeb, 0xe7]]))
+  with_tool(() => {
+    write_file("notes.csv", concat(["size,last_year,", headings, "\n1,10,a,b\n2,30,c,d\n"]))
+    write_file("plain.csv", "size,last_year\n1,10\n2,30\n")
+    expect run_command("notes.csv --budget 1")
+      == CommandResult { stdout: run_command("plain.csv --budget 1").stdout }
+  })
+}
+
 test "a list that can't be used is refused, with the reason" with scenarios {
   with_tool(() => {
     expect run_command("x --budget 1") == refusal(`"x": no such file or folder`)
