@@ -7,6 +7,27 @@ test "the columns are found by name, and the others are ignored" {
   expect read_list(text) == [Lodging { size: 4, figure: 310.5 }, Lodging { size: 0, figure: 0.0 }]
 }
 
+// There are few headings, so that columns often share one.
+table OtherHeading | heading: Str {
+  note             | "note"
+  empty            | ""
+  space            | " "
+  not_utf8         | "\u{fffd}"
+  similar          | "size 2"
+  quoted           | "last_year,\n\"size\""
+}
+
+test "other columns make no difference" (others: List<(OtherHeading, Text)>, a: u8, b: u8) {
+  var columns = others.map(((other, cell)) => ("{other.heading}", cell))
+  columns.insert(Int(a) % (columns.size + 1), ("size", "4"))
+  columns.insert(Int(b) % (columns.size + 1), ("last_year", "310.5"))
+
+  var writer = csv.Writer.for_programs(',')
+  writer.write_row(columns.map(column => column.0))
+  writer.write_row(columns.map(column => column.1))
+  expect read_list(writer.take_text()) == [Lodging { size: 4, figure: 310.5 }]
+}
+
 test "a figure keeps all of its decimals" {
   text = "size,last_year\n1,0.1\n2,1234567.891234\n3,2.5e-7\n4,.75\n"
   expect read_list(text).map(lodging => F64(lodging.figure)) == [0.1, 1234567.891234, 2.5e-7, 0.75]
