@@ -34,13 +34,26 @@ pub fn ListError.message(self) -> Text {
 pub fn parse(text: Str, columns: Columns) -> List<Lodging> {
   claim if succeeds { last read_rows returned rows and identical(result, rows) }
 
-  var reader = csv.named_reader(text, ',') catch e { fail ListError.not_csv(e) }
-  size_at = find_column(reader.names, columns.size)
-  figure_at = find_column(reader.names, columns.figure)
-  read_rows(edit reader, size_at, figure_at)
+  // Only the header and the end of the list give no lodging.
+  claim if succeeds { result.size == csv.Reader.next.calls.size - 2 }
+
+  // A named reader would refuse any repeated heading, even of columns that aren't read.
+  var reader = csv.reader(text, ',')
+  has_header = reader.next() catch e { fail ListError.not_csv(e) }
+  if not has_header { fail ListError.missing_column(columns.size) }
+
+  size_at = find_column(reader.row, columns.size)
+  figure_at = find_column(reader.row, columns.figure)
+  width = reader.row.size
+  read_rows(edit reader, width, size_at, figure_at)
 }
 
-fn read_rows(edit reader: csv.Reader, size_at: Size, figure_at: Size) -> List<Lodging> {
+fn read_rows(
+  edit reader: csv.Reader,
+  width: Size,
+  size_at: Size,
+  figure_at: Size,
+) -> List<Lodging> {
   // It reads to the end, and each row gives one lodging. The last call is the one that finds no
   // row.
   claim if succeeds {
@@ -51,6 +64,10 @@ fn read_rows(edit reader: csv.Reader, size_at: Size, figure_at: Size) -> List<Lo
 
   var lodgings = List<Lodging>()
   while (reader.next() catch e { fail ListError.not_csv(e) }) {
+    if reader.row.size != width {
+      fail ListError.not_csv(csv.ParseError { line: reader.line, kind: :wrong_cell_count })
+    }
+
     size_cell = reader.row[size_at]
     figure_cell = reader.row[figure_at]
     size = parse_size(size_cell) else fail ListError.bad_size(reader.line, size_cell)

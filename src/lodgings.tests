@@ -64,3 +64,11 @@ test "a figure has to be a number in range" {
 test "a short row isn't skipped" {
   expect read_list("size,last_year\n1,1\n2\n") fails :not_csv(csv.ParseError { line: 3, .. })
 }
+
+// The comma in this name would otherwise make it a lodging of size 12, with a figure of 3.
+test "a long row isn't read from the wrong columns" {
+  expect read_list("name,size,last_year\nQuay Street, 12,3,90\n") fails :not_csv(csv.ParseError {
+    line: 2,
+    kind: :wrong_cell_count,
+  })
+}

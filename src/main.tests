@@ -164,14 +164,11 @@ test "a list that can't be used is refused, with the reason" with scenarios {
 }
 
 test "a list with two columns of figures is refused, however they're spaced" with scenarios {
-  (space, message) = each(
-    (" ", `there's more than one column named "last_year"`),
-    ("", "line 1: two columns have the same name"),
-  )
-
+  space = each(" ", "")
   with_tool(() => {
     write_file("twice.csv", "last_year,size,{space}last_year\n10,1,500\n30,2,700\n")
-    expect run_command("twice.csv --budget 1") == refusal(message)
+    expect run_command("twice.csv --budget 1")
+      == refusal(`there's more than one column named "last_year"`)
   })
 }
 
