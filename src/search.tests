@@ -36,6 +36,17 @@ test "the budget is spent even where fewer samples would have no error" {
   expect pairs(survey_of([(1, 7), (2, 7), (3, 7), (4, 7)], 3, 3)) == [(4, 3)]
 }
 
+test "lodgings that are all surveyed aren't split into two bands" {
+  rows = [(2, 110), (2, 592), (3, 444), (5, 1005), (5, 1030), (5, 1255), (7, 1323)]
+  expect pairs(survey_of(rows, 5, 3)) == [(3, 3), (7, 2)]
+}
+
+// Merging two of the bands "up to 4", "5" and "6 to 7" isn't enough, as a sample has to move too.
+test "there are no more bands than it takes to have no error" {
+  rows = [(1, 0), (2, 0), (3, 0), (4, 0), (5, 1500), (6, 0), (7, 0)]
+  expect pairs(survey_of(rows, 4, 4)) == [(4, 1), (7, 3)]
+}
+
 test "the search's design passes the check for any survey" (case: SmallCase) {
   survey = case.survey()
   expect Design.of(survey, propose(survey).quotas) succeeds
