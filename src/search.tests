@@ -79,16 +79,21 @@ test "the order of the list doesn't settle a tie" {
   }
 }
 
-fn expect_least_error(survey: Survey) {
+// No design has less error, and any with fewer bands has more.
+fn expect_best(survey: Survey) {
   least = model.least_error(survey)
   proposal = propose(survey)
   expect proposal.is_complete
   expect (Design.of(survey, proposal.quotas).error - least).abs() <= 1e-9 * least
+
+  bands = proposal.quotas.size
+  if bands > 1 {
+    simpler = Survey.of(survey.lodgings, survey.budget, bands - 1) else panic("the budget fits")
+    expect model.least_error(simpler) > least * (1.0 + 1e-12)
+  }
 }
 
-test "no design has less error, in a small survey" (case: SmallCase) {
-  expect_least_error(case.survey())
-}
+test "no design is better, in a small survey" (case: SmallCase) { expect_best(case.survey()) }
 
 type AnyLodgings = List<Lodging> where 1 <= it.size <= 10
 
@@ -103,7 +108,7 @@ test "any sizes and figures that can be read get two designs" (lodgings: AnyLodg
 type Shape = skewed | unrelated | mostly_closed | tied | extreme
 
 // Trying every budget reaches those that no price spends exactly.
-test "no design has less error, at any budget" {
+test "no design is better, at any budget" {
   shape = each(Shape.all)
   bands = each(2, 3, 5)
   unit = each(Unit.ones, Unit.millions)
@@ -121,7 +126,7 @@ test "no design has less error, at any budget" {
     (size, figure)
   })
 
-  for budget in 1..=rows.size { expect_least_error(survey_of(rows, budget, bands, unit)) }
+  for budget in 1..=rows.size { expect_best(survey_of(rows, budget, bands, unit)) }
 }
 
 // A list like this has very many plans that are nearly as good as the best.
@@ -129,9 +134,7 @@ fn regular_survey(unit: Unit = :ones) -> Survey {
   survey_of(List.filled_by(60, at => (at, 10 * at)), 40, 3, unit)
 }
 
-test "the best design is found among many near ties" {
-  expect_least_error(regular_survey(each(Unit.all)))
-}
+test "the best design is found among many near ties" { expect_best(regular_survey(each(Unit.all))) }
 
 test "a search that runs out of steps says so, and its design still follows the rules" {
   proposal = propose(regular_survey(), max_steps: each(0, 100, 5000))
