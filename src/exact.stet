@@ -6,15 +6,17 @@ import ./spread { Spread }
 
 // A plan has to be better by this share of the variance, so that rounding can't keep a host of tied
 // plans alive.
-const tolerance = 1e-10
+pub const tolerance = 1e-10
 
 // Trying a plan takes one step, and keeping it takes more. A plan that doesn't replace another is
 // charged enough to bound the memory too.
 const steps_to_replace = 20
 const steps_to_add = 1000
 
-// `is_complete` is false if the steps ran out, so that a better plan may exist.
-pub data Outcome { plan: Plan, is_complete: Bool }
+pub data Outcome { plan: Plan, steps_left: Int }
+
+// False if the steps ran out, so that a better plan may exist.
+pub fn Outcome.is_complete(self) -> Bool { @steps_left >= 0 }
 
 type Search {
   groups: [Spread],
@@ -45,13 +47,15 @@ pub fn best_plan(
     var next = List.filled(groups.size, Map<Int, Plan>())
     for start, plans in open {
       if not plans.is_empty() { search.extend(plans, start, bands_after, edit next) }
-      if search.steps_left < 0 { return Outcome { plan: search.best, is_complete: false } }
+      if search.steps_left < 0 {
+        return Outcome { plan: search.best, steps_left: search.steps_left }
+      }
     }
 
     open = next.map(plans => worth_extending(plans.values(), costs.price))
   }
 
-  Outcome { plan: search.best, is_complete: true }
+  Outcome { plan: search.best, steps_left: search.steps_left }
 }
 
 // Drops each plan that has more samples than another and no less variance, and puts the cheapest of

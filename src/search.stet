@@ -46,7 +46,7 @@ fn propose_for_sorted(
   samples = allocate(bands_of(groups, ends), budget)
   quotas =
     List.filled_by(ends.size, at => Quota { largest: sizes[ends[at] - 1], sample: samples[at] })
-  Proposal { quotas, is_complete: outcome.is_complete }
+  Proposal { quotas, is_complete: outcome.is_complete() }
 }
 
 // Returns each size in rising order, and the spread of the lodgings that have it.
@@ -85,11 +85,41 @@ fn spending(groups: [Spread], ends: [Size], budget: Int) -> Plan {
   plan
 }
 
+// Returns the plan with the least variance, and of those that tie, one with the fewest bands.
 fn best_plan(groups: [Spread], max_bands: Size, budget: Int, max_steps: Size) -> Outcome {
+  draft = Draft.of(groups, max_bands, budget)
+  var outcome = draft.finish(max_steps)
+  tied_variance = outcome.plan.variance * (1.0 + exact.tolerance)
+
+  // Allowing more bands never hurts, so a binary search finds the fewest that tie. It starts with
+  // just one band fewer, since the first draft usually rules that out, and then it's done.
+  var too_few = 0, bands = outcome.plan.ends.size - 1
+  while outcome.is_complete() and too_few + 1 < outcome.plan.ends.size {
+    if not draft.rules_out(bands, tied_variance) {
+      simpler = Draft.of(groups, bands, budget)
+      if not simpler.rules_out(bands, tied_variance) {
+        Outcome { plan, steps_left } = simpler.finish(outcome.steps_left)
+        outcome.steps_left = steps_left
+        if plan.variance <= tied_variance { outcome.plan = plan }
+      }
+    }
+
+    if bands < outcome.plan.ends.size { too_few = bands }
+    bands = (too_few + outcome.plan.ends.size) / 2
+  }
+
+  outcome
+}
+
+// A plan within the budget that's nearly the best, and the costs at the price that found it. A plan
+// with no variance can't be beaten, and needs no costs.
+type Draft { groups: [Spread], budget: Int, plan: Plan, costs: Costs? = none }
+
+fn Draft.of(groups: [Spread], max_bands: Size, budget: Int) -> Draft {
   everyone = merged(groups)
   var under = Plan {}.with_band(groups.size, everyone, 1)
   var over = Plan {}.with_band(groups.size, everyone, everyone.members)
-  if budget == everyone.members { return Outcome { plan: over, is_complete: true } }
+  if budget == everyone.members { return Draft { groups, budget, plan: over } }
 
   // `under` is within the budget, and `over` isn't. At the price where they cost the same, any
   // cheaper plan lies between them, and replaces one of them.
@@ -102,12 +132,23 @@ fn best_plan(groups: [Spread], max_bands: Size, budget: Int, max_steps: Size) ->
     if not (under.samples < cheapest.samples < over.samples) {
       from_under = spending(groups, under.ends, budget)
       from_over = spending(groups, over.ends, budget)
-      known = if from_over.variance < from_under.variance { from_over } else { from_under }
-      return exact.best_plan(groups, costs, budget, known, max_steps)
+      plan = if from_over.variance < from_under.variance { from_over } else { from_under }
+      return Draft { groups, budget, plan, costs }
     }
 
     if cheapest.samples <= budget { under = cheapest } else { over = cheapest }
   }
 
-  Outcome { plan: under, is_complete: true }
+  Draft { groups, budget, plan: under }
+}
+
+// True if the costs show that no plan within the budget gets down to this variance with this many
+// bands. One that did would cost less than the cheapest.
+fn Draft.rules_out(self, bands: Size, variance: F64) -> Bool {
+  @costs is some(costs) and costs.of_rest(0, bands) > variance + costs.price * F64(@budget)
+}
+
+fn Draft.finish(self, max_steps: Size) -> Outcome {
+  costs = @costs else return Outcome { plan: @plan, steps_left: max_steps }
+  exact.best_plan(@groups, costs, @budget, @plan, max_steps)
 }
