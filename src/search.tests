@@ -141,3 +141,10 @@ test "a search that runs out of steps says so, and its design still follows the 
   expect not proposal.is_complete
   expect Design.of(regular_survey(), proposal.quotas) succeeds
 }
+
+// This takes millions of steps, so it notices if the limit is set far too low.
+test "the usual limit on steps is enough for a regular list of 500" {
+  survey = survey_of(List.filled_by(500, at => (at, 10 * at)), 335, 4)
+  expect propose(survey).is_complete
+  expect not propose(survey, max_steps: 5_000_000).is_complete
+}
