@@ -8,6 +8,12 @@
   unit that estimates the error from the survey's own answers would need two in each band.
 - **What about a lodging with no figure for last year?** The list is refused, with the line's number.
   Leaving the lodging out, or reading a blank as 0, would change the design without anyone knowing.
+- **Could a list have a row of totals, or points between thousands?** Every row is a lodging, and a
+  point is a decimal point. So a last row of totals counts as one huge resort, and 1.200 is read as
+  1.2, with no warning. Only the count and the total in the report's first line would show it.
+  Guessing at either could refuse a good list.
+- **Should a tiny gain replace the old design?** Any gain by the module's errors does, even one from
+  rounding, and the report then says "0.00% lower". The old design could stand below some threshold.
 
 ## Rules that must always hold
 1. Every lodging is in exactly one band.
@@ -27,4 +33,6 @@ Rules 1 to 4 hold for both designs.
   upper end if both are as near.
 - The old design's counts are as near to proportional as whole counts of at least 1 can be. In a
   tie, the band with the smaller sizes is the first to gain a spare sample, or to give one up.
+- A list needn't be in UTF-8, but the headings of the two columns that are read must be, or be plain
+  ASCII. In a Latin-1 list, `--size-column tamaño` finds no column.
 - A figure is from 0 to 10^15, and may have decimals. -0 is read as 0.

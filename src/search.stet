@@ -10,9 +10,9 @@ import ./pricing { Costs, Plan }
 import ./spread { Spread, allocate }
 import ./survey { Survey }
 
-// This is about ten seconds' work. Real lists need a tiny part of it, but a very regular one, such
-// as figures in exact proportion to evenly spread sizes, can have hours' worth of nearly tied
-// plans.
+// This is about half a minute's work, or more with many bands. Real lists need a tiny part of it,
+// but a very regular one, such as figures in exact proportion to evenly spread sizes, can have
+// hours' worth of nearly tied plans.
 pub const default_steps = 5_000_000_000
 
 // `is_complete` says that every other design was ruled out.
