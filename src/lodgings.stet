@@ -6,8 +6,11 @@ import csv
 // the same to the last bit.
 pub type Figure = F64 where 0.0 <= it <= 1e15 and it.bits() != F64(-0.0).bits()
 
-// A size is a count, such as rooms or beds.
-pub data Lodging { size: Size, figure: Figure }
+// A size is a count, such as rooms or beds. A filled figure was blank in the list.
+pub data Lodging { size: Size, figure: Figure, is_filled: Bool = false }
+
+// A lodging as the list gives it, with no figure if that's blank.
+data Row { line: Size, size: Size, figure: Figure? }
 
 // The headings of the two columns that are read. Any other column is ignored.
 pub data Columns { size: Str, figure: Str }
@@ -18,6 +21,8 @@ pub type ListError =
   | repeated_column(Text)
   | bad_size(line: Int, cell: Text)
   | bad_figure(line: Int, cell: Text)
+  | no_rate(line: Int)
+  | filled_too_large(line: Int)
 
 pub fn ListError.message(self) -> Text {
   match self {
@@ -25,14 +30,19 @@ pub fn ListError.message(self) -> Text {
     :missing_column(heading) => "there's no column named \"{heading}\""
     :repeated_column(heading) => "there's more than one column named \"{heading}\""
     :bad_size(line, cell) => "line {line}: the size \"{cell}\" isn't a whole number from 0 to 2^56"
-    :bad_figure(line, cell) => "line {line}: the figure \"{cell}\" isn't a number from 0 to 10^15"
+    :bad_figure(line, cell) => {
+      hint = if is_blank(cell) { ". To fill it in from the size, use --fill-blanks" } else { "" }
+      "line {line}: the figure \"{cell}\" isn't a number from 0 to 10^15{hint}"
+    }
+    :no_rate(line) => "line {line}: the blank can't be filled in, as no lodging has both a figure and a size above 0"
+    :filled_too_large(line) => "line {line}: the blank would be filled in with more than 10^15"
   }
 }
 
 // Returns a lodging for each row. A row that can't be read fails the whole list, since a lodging
 // that was skipped would be in no band.
-pub fn parse(text: Str, columns: Columns) -> List<Lodging> {
-  claim if succeeds { last read_rows returned rows and identical(result, rows) }
+pub fn parse(text: Str, columns: Columns, fill_blanks: Bool = false) -> List<Lodging> {
+  claim if succeeds { last read_rows returned rows and keeps_rows(result, rows) }
 
   // Only the header and the end of the list give no lodging.
   claim if succeeds { result.size == csv.Reader.next.calls.size - 2 }
@@ -45,7 +55,7 @@ pub fn parse(text: Str, columns: Columns) -> List<Lodging> {
   size_at = find_column(reader.row, columns.size)
   figure_at = find_column(reader.row, columns.figure)
   width = reader.row.size
-  read_rows(edit reader, width, size_at, figure_at)
+  filled(read_rows(edit reader, width, size_at, figure_at, fill_blanks))
 }
 
 fn read_rows(
@@ -53,7 +63,8 @@ fn read_rows(
   width: Size,
   size_at: Size,
   figure_at: Size,
-) -> List<Lodging> {
+  allows_blanks: Bool,
+) -> List<Row> {
   // It reads to the end, and each row gives one lodging. The last call is the one that finds no
   // row.
   claim if succeeds {
@@ -62,7 +73,7 @@ fn read_rows(
       and result.size == csv.Reader.next.calls.size - 1
   }
 
-  var lodgings = List<Lodging>()
+  var rows = List<Row>()
   while (reader.next() catch e { fail ListError.not_csv(e) }) {
     if reader.row.size != width {
       fail ListError.not_csv(csv.ParseError { line: reader.line, kind: :wrong_cell_count })
@@ -71,12 +82,45 @@ fn read_rows(
     size_cell = reader.row[size_at]
     figure_cell = reader.row[figure_at]
     size = parse_size(size_cell) else fail ListError.bad_size(reader.line, size_cell)
-    figure = parse_figure(figure_cell) else fail ListError.bad_figure(reader.line, figure_cell)
-    lodgings.push(Lodging { size, figure })
+    figure = parse_figure(figure_cell)
+    if figure is none and not (allows_blanks and is_blank(figure_cell)) {
+      fail ListError.bad_figure(reader.line, figure_cell)
+    }
+
+    rows.push(Row { line: reader.line, size, figure })
   }
 
-  lodgings
+  rows
 }
+
+// Each row is one lodging, with its own size, and with its own figure unless that was blank.
+spec fn keeps_rows(lodgings: [Lodging], rows: [Row]) -> Bool {
+  lodgings.size == rows.size and every at, row in rows {
+    lodgings[at].size == row.size
+      and lodgings[at].is_filled == (row.figure is none)
+      and if row.figure is some(given) { identical(lodgings[at].figure, given) }
+  }
+}
+
+// Takes each blank as its size times a rate: the given figures' total, over their total size.
+fn filled(rows: [Row]) -> List<Lodging> {
+  claim if succeeds { keeps_rows(result, rows) }
+
+  given_total = total(rows.filter_map(row => row.figure))
+  given_size = rows.sum(row => i128(if row.figure is none { 0 } else { row.size }))
+  rows.map(row => {
+    if row.figure is some(figure) { return Lodging { size: row.size, figure } }
+    if given_size == 0 { fail ListError.no_rate(row.line) }
+
+    // Dividing last keeps a whole answer exact, where a rate such as a third would be rounded.
+    figure = Figure.of(F64(row.size) * given_total / F64(given_size))
+      else fail ListError.filled_too_large(row.line)
+    Lodging { size: row.size, figure, is_filled: true }
+  })
+}
+
+// Adds in rising order, since the order of a sum affects its rounding.
+pub fn total(figures: [Figure]) -> F64 { figures.sorted().sum(figure => F64(figure)) }
 
 // Spaces around a name don't count.
 fn find_column(headings: [Text], wanted: Str) -> Size {
@@ -95,6 +139,8 @@ fn find_column(headings: [Text], wanted: Str) -> Size {
 
   found
 }
+
+fn is_blank(cell: Str) -> Bool { cell.trim().is_empty() }
 
 fn parse_size(cell: Str) -> Size? { Size.of(try cell.trim().to_int()) }
 

@@ -1,4 +1,5 @@
 // size-bands FILE --budget N [--bands N] [--size-column NAME] [--figure-column NAME]
+//   [--fill-blanks]
 import cli
 import glue
 import io
@@ -16,6 +17,7 @@ data Options {
   bands: Count = 4,                   // the most bands to use
   size_column: Text = "size",         // the column that has each lodging's size
   figure_column: Text = "last_year",  // the column that has last year's figure
+  fill_blanks: Bool,                  // estimate each blank figure from the lodging's size
 }
 
 Options is cli.Cli {
@@ -28,10 +30,11 @@ type Failure = bad_input(Text) | no_design(Text) | write_failed(Text)
 // The survey has every lodging that was parsed from the user's file, and the user's limits.
 spec fn is_requested(request: Survey, options: Options) -> Bool {
   is_the_list = any io.read(path, _) returned bytes {
-    path == options.file.path() and any lodgings.parse(text, columns) returned listed {
+    path == options.file.path() and any lodgings.parse(text, columns, fill) returned listed {
       text == bytes.utf8_lossy()
         and columns.size == options.size_column
         and columns.figure == options.figure_column
+        and fill == options.fill_blanks
         and identical(request.lodgings, listed)
     }
   }
@@ -58,7 +61,10 @@ fn read_survey(options: Options) -> Survey {
   // A spreadsheet may save names in another encoding. That does no harm, as only numbers are read.
   text = bytes.utf8_lossy()
   columns = Columns { size: options.size_column, figure: options.figure_column }
-  listed = lodgings.parse(text, columns) catch e { fail Failure.bad_input(e.message()) }
+  listed = lodgings.parse(text, columns, options.fill_blanks) catch e {
+    fail Failure.bad_input(e.message())
+  }
+
   count = listed.size
 
   Survey.of(listed, options.budget, options.bands) else fail Failure.bad_input(

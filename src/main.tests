@@ -16,9 +16,22 @@ const island = """
   Horizon,450,61000
   """
 
+const with_new_lodgings = """
+  name,size,last_year
+  Reef Inn,12,2400
+  Palm Cottages,4,700
+  Dune Hotel,60,12700
+  New Lodge,5,
+  Mango Lodge,8,1500
+  Heron Inn,16,2700
+  New Hotel,50,\u{20}
+  Coral Guesthouse,5,1000
+  """
+
 fn with_tool(scene: fn()) {
   files = [
     ("island.csv", island),
+    ("new.csv", with_new_lodgings),
     ("empty.csv", "size,last_year\n"),
     ("blank.csv", "size,last_year\n3,90\n5,\n"),
     ("ragged.csv", "size,last_year\n3,90\n5\n"),
@@ -156,8 +169,10 @@ test "a list that can't be used is refused, with the reason" with scenarios {
     expect run_command("beds.csv --budget 1") == refusal(`there's no column named "size"`)
     expect run_command("beds.csv --budget 1 --size-column beds --figure-column nights")
       == refusal(`line 3: the size "5.5" isn't a whole number from 0 to 2^56`)
-    expect run_command("blank.csv --budget 1")
-      == refusal(`line 3: the figure "" isn't a number from 0 to 10^15`)
+    expect run_command("blank.csv --budget 1") == refusal(
+      `line 3: the figure "" isn't a number from 0 to 10^15. `
+        + "To fill it in from the size, use --fill-blanks"
+    )
     expect run_command("ragged.csv --budget 1")
       == refusal("line 3: a row has a different number of cells than the header")
   })
@@ -209,5 +224,56 @@ test "a report that can't be written is a failure" with scenarios {
     tool.close_output()
     expect tool.wait_for_exit(1s) == 3
     expect tool.stderr().starts_with("size-bands: the output is incomplete: ")
+  })
+}
+
+test "blanks are filled in on request, and both designs use them" with scenarios {
+  expected = """
+    Surveying 4 of 8 lodgings. Last year's total was 21,000.
+    Filled in 2 blank figures from sizes, which makes the total 32,000.
+
+    Old design: equal bands, proportional samples
+    Band  Sizes     Lodgings  Sample
+       1  up to 5          3       2
+       2  6 to 12          2       1
+       3  13 to 60         3       1
+    Standard error: 12,706 (39.71% of the total)
+
+    New design: bands and samples chosen together
+    Band  Sizes     Lodgings  Sample
+       1  up to 8          4       1
+       2  9 to 16          2       1
+       3  17 to 60         2       2  all
+    Standard error: 1,187 (3.71% of the total)
+
+    The new design's error is 90.65% lower.
+
+    """
+
+  with_tool(() => {
+    expect run_command("new.csv --budget 4 --bands 3 --fill-blanks")
+      == CommandResult { stdout: expected }
+  })
+}
+
+test "the report counts the blanks that were filled, if there were any" with scenarios {
+  with_tool(() => {
+    expect run_command("blank.csv --budget 1 --fill-blanks").stdout.lines()[1]
+      == "Filled in 1 blank figure from sizes, which makes the total 240.0."
+    expect run_command("island.csv --budget 4 --fill-blanks")
+      == run_command("island.csv --budget 4")
+  })
+}
+
+test "a blank that can't be filled is refused, with its line" with scenarios {
+  with_tool(() => {
+    write_file("camp.csv", "name,size,last_year\nCamp,0,300\nNew Inn,12,\nNew Hotel,30,\n")
+    expect run_command("camp.csv --budget 2 --fill-blanks") == refusal(
+      "line 3: the blank can't be filled in, as no lodging has both a figure and a size above 0"
+    )
+
+    write_file("huge.csv", "size,last_year\n1,1e15\n2,\n")
+    expect run_command("huge.csv --budget 2 --fill-blanks")
+      == refusal("line 3: the blank would be filled in with more than 10^15")
   })
 }

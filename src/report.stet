@@ -2,21 +2,32 @@
 import unicode
 import ./comparison { Comparison }
 import ./design { Band, Design }
+import ./lodgings
 import ./survey { Survey }
 
 const stopped_early =
   "Too many designs were nearly tied to try them all, so a better one may exist.\n"
 
 pub fn text(survey: Survey, designs: Comparison) -> Text {
-  total = survey.figures().sorted().sum()  // The order of a sum affects its rounding.
-  lodgings = survey.lodgings.size.with_noun("lodging", "lodgings").with_commas()
-  heading = "Surveying {survey.budget.with_commas()} of {lodgings}. "
-    + "Last year's total was {amount(total)}.\n"
-
+  total = lodgings.total(survey.lodgings.map(lodging => lodging.figure))
   old_design = section("Old design: equal bands, proportional samples", designs.old_design, total)
   new_design = section("New design: bands and samples chosen together", designs.new_design, total)
   caveat = if designs.is_search_complete { "" } else { stopped_early }
-  [heading, old_design, new_design, verdict(designs) + caveat].join("\n")
+  [heading(survey, total), old_design, new_design, verdict(designs) + caveat].join("\n")
+}
+
+// `total` includes the figures that were filled in.
+fn heading(survey: Survey, total: F64) -> Text {
+  given = survey.lodgings.filter(lodging => not lodging.is_filled).map(lodging => lodging.figure)
+  everyone = survey.lodgings.size.with_noun("lodging", "lodgings").with_commas()
+  first_line = "Surveying {survey.budget.with_commas()} of {everyone}. "
+    + "Last year's total was {amount(lodgings.total(given))}.\n"
+
+  blanks = survey.lodgings.size - given.size
+  if blanks == 0 { return first_line }
+
+  "{first_line}Filled in {blanks.with_noun("blank figure")} from sizes, "
+    + "which makes the total {amount(total)}.\n"
 }
 
 fn verdict(designs: Comparison) -> Text {

@@ -29,5 +29,5 @@ pub fn Survey.figures(self) -> List<F64> { @lodgings.map(lodging => F64(lodging.
 
 // Sorting by figure too keeps the list's order from changing how sums are rounded.
 pub fn Survey.sorted_lodgings(self) -> List<Lodging> {
-  @lodgings.sorted_by(lodging => (lodging.size, lodging.figure))
+  @lodgings.sorted_by(lodging => (lodging.size, lodging.figure, lodging.is_filled))
 }
