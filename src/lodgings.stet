@@ -23,6 +23,8 @@ pub type ListError =
   | bad_figure(line: Int, cell: Text)
   | no_rate(line: Int)
   | filled_too_large(line: Int)
+  | blank_name(line: Int)
+  | repeated_name(first_line: Int, line: Int, name: Text)
 
 pub fn ListError.message(self) -> Text {
   match self {
@@ -36,6 +38,9 @@ pub fn ListError.message(self) -> Text {
     }
     :no_rate(line) => "line {line}: the blank can't be filled in, as no lodging has both a figure and a size above 0"
     :filled_too_large(line) => "line {line}: the blank would be filled in with more than 10^15"
+    :blank_name(line) => "line {line}: the name is blank"
+    :repeated_name(first_line, line, name) =>
+      "line {first_line} and line {line} both have the name \"{name}\""
   }
 }
 
@@ -123,7 +128,7 @@ fn filled(rows: [Row]) -> List<Lodging> {
 pub fn total(figures: [Figure]) -> F64 { figures.sorted().sum(figure => F64(figure)) }
 
 // Spaces around a name don't count.
-fn find_column(headings: [Text], wanted: Str) -> Size {
+pub fn find_column(headings: [Text], wanted: Str) -> Size {
   // The column has that name, and no other one does.
   claim if succeeds {
     result < headings.size
