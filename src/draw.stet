@@ -1,7 +1,7 @@
 // Ranks each band's lodgings by lot, so that anyone with the seed can check who is surveyed.
 import sha256
 import ./design { Band }
-import ./roster { Entry }
+import ./roster { Entry, Roster, draw_headings }
 
 pub type Weight = Decimal(6)
 pub type Status = survey(Weight) | reserve
@@ -31,4 +31,20 @@ fn lot(seed: [u8], name: [u8]) -> [u8; 32] { sha256.sha256(concat([seed, ":", na
 fn weight(band: Band) -> Weight {
   Weight.from_ratio(band.members, band.sample, :half_up)
     else panic("a band has a sample, and fewer than nine trillion lodgings")
+}
+
+// The list as CSV, with a row for each pick.
+pub fn csv(roster: Roster, drawn: [Pick]) -> List<u8> {
+  var output = concat([roster.headings, draw_headings.join(","), "\n"])
+  for pick in drawn {
+    status = match pick.status {
+      :survey(weight) => "survey,{weight}"
+      :reserve => "reserve,"
+    }
+
+    output.extend(pick.entry.cells)
+    output.extend("{pick.band},{pick.rank},{status}\n")
+  }
+
+  output
 }

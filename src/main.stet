@@ -1,13 +1,15 @@
 // size-bands FILE --budget N [--bands N] [--size-column NAME] [--figure-column NAME]
-//   [--fill-blanks]
+//   [--fill-blanks] [--draw SEED] [--id-column NAME]
 import cli
 import glue
 import io
 import system
 import ./comparison { Comparison }
 import ./design
+import ./draw
 import ./lodgings { Columns }
 import ./report
+import ./roster { Roster }
 import ./survey { Count, Survey }
 
 // Chooses size bands and sample counts for a hotel survey, from a CSV list of lodgings.
@@ -18,10 +20,16 @@ data Options {
   size_column: Text = "size",         // the column that has each lodging's size
   figure_column: Text = "last_year",  // the column that has last year's figure
   fill_blanks: Bool,                  // estimate each blank figure from the lodging's size
-}
+  draw: cli.AnyText?,                 // print the list with this year's sample, not the report
+  id_column: Text = "name",           // the column that has each lodging's name, for a draw
+} where draw?.text() != "", "--draw needs a seed that isn't empty"
 
 Options is cli.Cli {
-  file as "FILE", size_column as "--size-column NAME", figure_column as "--figure-column NAME"
+  file as "FILE",
+  size_column as "--size-column NAME",
+  figure_column as "--figure-column NAME",
+  draw as "--draw SEED",
+  id_column as "--id-column NAME"
 }
 
 // The ways that a run can fail. Each one holds the message for the user.
@@ -44,20 +52,43 @@ spec fn is_requested(request: Survey, options: Options) -> Bool {
     and request.max_bands == min(options.bands, options.budget)
 }
 
-// Apart from the help, all that's ever printed is the report on the survey that was asked for.
+// The output is the draw on the new design, with this seed, of the names in the user's file.
+spec fn is_draw(output: [u8], request: Survey, designs: Comparison, options: Options) -> Bool {
+  any Roster.parse(bytes, id_column, listed) returned roster {
+    is_the_list = any io.read(path, _) returned contents {
+      path == options.file.path() and contents == bytes
+    }
+
+    is_the_list
+      and id_column == options.id_column
+      and identical(listed, request.lodgings)
+      and any draw.picks(entries, bands, seed) returned drawn {
+        entries == roster.entries
+          and bands == designs.new_design.bands
+          and options.draw is some(typed)
+          and seed == system.raw_name_bytes(typed.text())
+          and output == draw.csv(roster, drawn)
+      }
+  }
+}
+
+// Apart from the help, all that's ever printed is the report or the draw that was asked for.
 claim never uses Stdout except [io.write_stdout, cli.read, cli.report]
 
 claim before io.write_stdout(output) {
   any cli.read<Options>(_, _, _, _, _) returned options {
     any Comparison.of(request, _) returned designs {
-      is_requested(request, options) and output == report.text(request, designs).bytes
+      is_requested(request, options)
+        and if options.draw is none {
+          output == report.text(request, designs).bytes
+        } else {
+          is_draw(output, request, designs, options)
+        }
     }
   }
 }
 
-fn read_survey(options: Options) -> Survey {
-  bytes = io.read(options.file.path()) catch e { fail Failure.bad_input("{e}") }
-
+fn read_survey(bytes: [u8], options: Options) -> Survey {
   // A spreadsheet may save names in another encoding. That does no harm, as only numbers are read.
   text = bytes.utf8_lossy()
   columns = Columns { size: options.size_column, figure: options.figure_column }
@@ -72,17 +103,37 @@ fn read_survey(options: Options) -> Survey {
   )
 }
 
-fn run(options: Options) {
-  request = read_survey(options)
-  designs = Comparison.of(request) catch e {
+fn compare(request: Survey) -> Comparison {
+  Comparison.of(request) catch e {
     fail Failure.no_design(match e {
       glue.LibraryError(error) => "the Python module failed: {error.message}"
       design.BrokenRule(_) => "a design broke the survey's rules, so none is shown"
     })
   }
+}
 
-  io.write_stdout(report.text(request, designs)) catch e {
-    fail Failure.write_failed("the output is incomplete: {e}")
+fn write_output(output: [u8]) {
+  io.write_stdout(output) catch e { fail Failure.write_failed("the output is incomplete: {e}") }
+}
+
+fn print_draw(roster: Roster, designs: Comparison, seed: cli.AnyText) {
+  if not designs.is_search_complete { io.print_error("size-bands: {report.stopped_early}") }
+  drawn = draw.picks(roster.entries, designs.new_design.bands, system.raw_name_bytes(seed.text()))
+  write_output(draw.csv(roster, drawn))
+}
+
+fn run(options: Options) {
+  bytes = io.read(options.file.path()) catch e { fail Failure.bad_input("{e}") }
+  request = read_survey(bytes, options)
+  if options.draw is some(seed) {
+    // The names are checked first, since the search can be slow.
+    roster = Roster.parse(bytes, options.id_column, request.lodgings) catch e {
+      fail Failure.bad_input(e.message())
+    }
+
+    print_draw(roster, compare(request), seed)
+  } else {
+    write_output(report.text(request, compare(request)))
   }
 }
 
@@ -92,7 +143,7 @@ fn report_error(exit_code: u8, message: Str) -> u8 {
 }
 
 fn main() -> u8 {
-  // Unless it only showed the help, a run that exits with 0 has written its report.
+  // Unless it only showed the help, a run that exits with 0 has written its report or its draw.
   claim if result == 0 { cli.read<Options> failed _ or io.write_stdout returned _ }
 
   options = cli.read<Options>("size-bands") catch e { return cli.report(e) }

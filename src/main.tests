@@ -2,7 +2,7 @@
 import server/scenarios { CommandResult, run_command, start_command, write_file }
 import ./legacy { Legacy, Quota }
 import ./printed
-import ./samples { SmallCase }
+import ./samples { SmallCase, survey_of }
 
 const island = """
   name,size,last_year
@@ -218,9 +218,10 @@ test "nothing is printed if the Python module fails" with scenarios {
   })
 }
 
-test "a report that can't be written is a failure" with scenarios {
+test "a report or a draw that can't be written is a failure" with scenarios {
+  draw_option = each("", "--draw 2027")
   with_tool(() => {
-    tool = start_command("island.csv --budget 4", has_piped_output: true)
+    tool = start_command("island.csv --budget 4 {draw_option}", has_piped_output: true)
     tool.close_output()
     expect tool.wait_for_exit(1s) == 3
     expect tool.stderr().starts_with("size-bands: the output is incomplete: ")
@@ -275,5 +276,157 @@ test "a blank that can't be filled is refused, with its line" with scenarios {
     write_file("huge.csv", "size,last_year\n1,1e15\n2,\n")
     expect run_command("huge.csv --budget 2 --fill-blanks")
       == refusal("line 3: the blank would be filled in with more than 10^15")
+  })
+}
+
+const ten_drawn = """
+  name,size,last_year,draw_band,draw_rank,draw_status,draw_weight
+  Pelican Lodge,8,1900,1,1,survey,3.500000
+  Palm Cottages,4,700,1,2,survey,3.500000
+  Harbor Lodge,6,1000,1,3,reserve,
+  Sunset Inn,10,2100,1,4,reserve,
+  Reef Inn,12,2400,1,5,reserve,
+  Mango Lodge,8,1500,1,6,reserve,
+  Coral Guesthouse,4,900,1,7,reserve,
+  Heron Inn,15,3300,2,1,survey,1.000000
+  Dune Resort,300,81000,2,2,survey,1.000000
+  Lagoon Resort,180,40000,2,3,survey,1.000000
+
+  """
+
+test "a draw prints the list by band and rank" with scenarios {
+  list = """
+    name,size,last_year
+    Reef Inn,12,2400
+    Palm Cottages,4,700
+    Dune Resort,300,81000
+    Mango Lodge,8,1500
+    Heron Inn,15,3300
+    Coral Guesthouse,4,900
+    Lagoon Resort,180,40000
+    Harbor Lodge,6,1000
+    Sunset Inn,10,2100
+    Pelican Lodge,8,1900
+    """
+
+  with_tool(() => {
+    write_file("list.csv", list)
+    expect run_command("list.csv --budget 5 --bands 2 --draw 2027")
+      == CommandResult { stdout: ten_drawn }
+  })
+}
+
+test "neither the rows' order nor an earlier draw's columns change a draw" with scenarios {
+  list = """
+    draw_status,name,size,last_year, draw_band
+    survey,Pelican Lodge,8,1900,9
+    survey,Sunset Inn,10,2100,9
+    survey,Harbor Lodge,6,1000,9
+    survey,Lagoon Resort,180,40000,9
+    survey,Coral Guesthouse,4,900,9
+    survey,Heron Inn,15,3300,9
+    survey,Mango Lodge,8,1500,9
+    survey,Dune Resort,300,81000,9
+    survey,Palm Cottages,4,700,9
+    survey,Reef Inn,12,2400,9
+    """
+
+  with_tool(() => {
+    write_file("list.csv", each(list, ten_drawn))
+    expect run_command("list.csv --budget 5 --bands 2 --draw 2027")
+      == CommandResult { stdout: ten_drawn }
+  })
+}
+
+test "a draw keeps a spreadsheet's cells, and takes its names from any column" with scenarios {
+  list = "\u{feff}code, beds ,name,nights,note\r\n"
+    + " A1 ,4,Casa Niña,700.50,\"Quay 2, upstairs\"\r\n"
+    + "a1, 5,Casa Niña,900,\"the \"\"old\"\" mill\"\r\n"
+    + "007,7,Reef Inn,1300,\"gate code\n"
+    + "ring twice\"\r\n"
+    + "B2,6,\"Palm Lodge\",1000,\r\n"
+    + "C3,90,Dune Hotel,20000,+351 21\r\n"
+  expected = "\u{feff}code, beds ,name,nights,note,draw_band,draw_rank,draw_status,draw_weight\n"
+    + "a1, 5,Casa Niña,900,\"the \"\"old\"\" mill\",1,1,survey,3.000000\n"
+    + " A1 ,4,Casa Niña,700.50,\"Quay 2, upstairs\",1,2,reserve,\n"
+    + "B2,6,Palm Lodge,1000,,1,3,reserve,\n"
+    + "007,7,Reef Inn,1300,\"gate code\n"
+    + "ring twice\",2,1,survey,1.000000\n"
+    + "C3,90,Dune Hotel,20000,+351 21,2,2,survey,1.000000\n"
+
+  columns = "--size-column beds --figure-column nights --id-column code"
+  with_tool(() => {
+    write_file("list.csv", list)
+    expect run_command("list.csv --budget 3 --bands 2 {columns} --draw 'año 2027'")
+      == CommandResult { stdout: expected }
+  })
+}
+
+test "a draw includes new lodgings if they're filled in, and leaves them blank" with scenarios {
+  expected = """
+    name,size,last_year,draw_band,draw_rank,draw_status,draw_weight
+    Coral Guesthouse,5,1000,1,1,survey,4.000000
+    Mango Lodge,8,1500,1,2,reserve,
+    New Lodge,5,,1,3,reserve,
+    Palm Cottages,4,700,1,4,reserve,
+    Heron Inn,16,2700,2,1,survey,2.000000
+    Reef Inn,12,2400,2,2,reserve,
+    Dune Hotel,60,12700,3,1,survey,1.000000
+    New Hotel,50, ,3,2,survey,1.000000
+
+    """
+
+  with_tool(() => {
+    expect run_command("new.csv --budget 4 --bands 3 --fill-blanks --draw spring")
+      == CommandResult { stdout: expected }
+    expect run_command("new.csv --budget 4 --bands 3 --draw spring") == refusal(
+      `line 5: the figure "" isn't a number from 0 to 10^15. `
+        + "To fill it in from the size, use --fill-blanks"
+    )
+  })
+}
+
+test "a draw refuses a list without good names, which a report doesn't need" with scenarios {
+  (list, message) = each(
+    (
+      "name,size,last_year\nSeaview,4,700\nReef Inn,12,2400\n Seaview ,30,6100\n",
+      `line 2 and line 4 both have the name "Seaview"`,
+    ),
+    ("name,size,last_year\nSeaview,4,700\n ,12,2400\n", "line 3: the name is blank"),
+    ("size,last_year\n4,700\n12,2400\n", `there's no column named "name"`),
+  )
+
+  with_tool(() => {
+    write_file("list.csv", list)
+    expect run_command("list.csv --budget 2 --draw 2027") == refusal(message)
+    expect run_command("list.csv --budget 2 --id-column name").exit_code == 0
+  })
+}
+
+test "a seed is any text that isn't empty" with scenarios {
+  seed = each("-north", "--help", " ")
+  with_tool(() => {
+    drawn = run_command("island.csv --budget 4 --draw '{seed}'")
+    expect drawn.stdout.starts_with("name,size,last_year,draw_band,")
+    expect run_command("island.csv --budget 4 --draw ''")
+      == refusal("--draw needs a seed that isn't empty (see --help)")
+  })
+}
+
+// A search that runs out of steps takes main half a minute, so this gives it none.
+fn draw_after_short_search() -> u8 {
+  request = survey_of(List.filled_by(60, at => (at, 10 * at)), 40, 3)
+  entries = List.filled_by(60, at => roster.Entry { size: at, name: "{at}".bytes, cells: [] })
+  designs = Comparison.of(request, max_steps: 0) catch _ { return 1 }
+  print_draw(Roster { headings: [], entries }, designs, cli.AnyText("2027")) catch _ { return 1 }
+  0
+}
+
+test "a draw warns on standard error if the search stopped early" with scenarios {
+  scenarios.run(draw_after_short_search, autostart: false, scene: () => {
+    drawn = run_command("")
+    expect drawn.exit_code == 0 and drawn.stdout.lines().size == 61
+    expect drawn.stderr
+      == "size-bands: Too many designs were nearly tied to try them all, so a better one may exist.\n"
   })
 }
