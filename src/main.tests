@@ -1,4 +1,5 @@
 // These tests run the real main on a simulated machine.
+import random
 import server/scenarios { CommandResult, run_command, start_command, write_file }
 import ./legacy { Legacy, Quota }
 import ./printed
@@ -428,5 +429,31 @@ test "a draw warns on standard error if the search stopped early" with scenarios
     expect drawn.exit_code == 0 and drawn.stdout.lines().size == 61
     expect drawn.stderr
       == "size-bands: Too many designs were nearly tied to try them all, so a better one may exist.\n"
+  })
+}
+
+test "any draw follows its report, in any order of rows" (case: SmallCase, seed: u16)
+    with scenarios {
+  request = case.survey()
+  var rng = random.new(seed)
+
+  // The first lodging is never blank, and no size is 0, so that there's always a rate.
+  var rows = List.filled_by(request.lodgings.size, at => {
+    lodging = request.lodgings[at]
+    figure = if at > 0 and rng.below(4) == 0 { "" } else { "{lodging.figure}" }
+    "Inn {at},{lodging.size + 1},{figure}\n"
+  })
+
+  list = "name,size,last_year\n" + rows.join("")
+  rng.shuffle(edit rows)
+  options = "--budget {request.budget} --bands {request.max_bands} --fill-blanks"
+  with_tool(() => {
+    write_file("list.csv", list)
+    write_file("shuffled.csv", "name,size,last_year\n" + rows.join(""))
+    expected = printed.draw_for(run_command("list.csv {options}").stdout, list, "{seed}")
+    expect expected.count(",survey,") == request.budget
+    for file in ["list.csv", "shuffled.csv"] {
+      expect run_command("{file} {options} --draw {seed}") == CommandResult { stdout: expected }
+    }
   })
 }

@@ -1,4 +1,6 @@
 // Reads a report back as its user would, and checks it against the list.
+import codec
+import sha256
 import ./model
 import ./survey { Survey }
 
@@ -73,3 +75,33 @@ pub fn expect_report(report: Str, survey: Survey) {
       and (percent - 100.0 * (1.0 - new_error / old_error)).abs() <= 0.005 + 1e-9
   }
 }
+
+// Works out the draw that goes with a report, for a list whose first columns are the name and the
+// size, and which has no quotes.
+pub fn draw_for(report: Str, list: Str, seed: Str) -> Text {
+  new_design = report.split_text("\n\n").list()[2].lines()
+  bands = new_design[2..new_design.size - 1].map(line => read_row(line))
+  lines = list.lines()
+
+  var output = "{lines[0]},draw_band,draw_rank,draw_status,draw_weight\n"
+  for at, band in bands {
+    members = lines[1..].filter(line => {
+      band.smallest <= number(line.split(',').list()[1]) <= band.largest
+    })
+
+    millionths = (2_000_000 * band.members + band.sample) / (2 * band.sample)
+    weight = "{millionths / 1_000_000}.{(millionths % 1_000_000).zero_pad(6)}"
+    for rank in 1..=band.members {
+      line = members.first_where(line => {
+        members.count(other => lot_of(other, seed) <= lot_of(line, seed)) == rank
+      }) else panic("no lodging has the rank {rank}")
+
+      status = if rank <= band.sample { "survey,{weight}" } else { "reserve," }
+      output.add("{line},{at + 1},{rank},{status}\n")
+    }
+  }
+
+  output
+}
+
+fn lot_of(line: Str, seed: Str) -> Text { codec.hex(sha256.sha256("{seed}:{line.cut(',').0}")) }
