@@ -9,17 +9,108 @@ pub type Status = survey(Weight) | reserve
 // Bands and ranks count from 1.
 pub data Pick { entry: Entry, band: Size, rank: Size, status: Status }
 
+spec fn is_in(entry: Entry, band: Band) -> Bool { band.smallest <= entry.size <= band.largest }
+
+// The bands share out the entries, and have enough of them for their samples.
+pub spec fn can_draw(entries: [Entry], bands: [Band]) -> Bool {
+  (every entry in entries { bands.count(band => is_in(entry, band)) == 1 })
+    and every band in bands { band.sample <= entries.count(entry => is_in(entry, band)) }
+}
+
+// Every lodging is listed once, in its band, and each band has just its sample surveyed.
+pub spec fn is_true_to_design(drawn: [Pick], entries: [Entry], bands: [Band]) -> Bool {
+  is_permutation(drawn.map(pick => pick.entry), entries)
+    and (every pick in drawn {
+      1 <= pick.band <= bands.size and is_in(pick.entry, bands[pick.band - 1])
+    })
+    and (every at, band in bands {
+      drawn.count(pick => pick.band == at + 1 and pick.status is :survey(_)) == band.sample
+    })
+    and drawn.count(pick => pick.status is :survey(_)) == bands.sum(band => band.sample)
+}
+
 // Returns the lodgings by band and rank.
 pub fn picks(entries: [Entry], bands: [Band], seed: [u8]) -> List<Pick> {
-  // The name only decides if two lots are equal, which nobody has ever seen.
-  by_lot = entries.sorted_by(entry => (lot(seed, entry.name), entry.name[..]))
+  claim if can_draw(entries, bands) { is_true_to_design(result, entries, bands) }
+
+  by_band(by_lot(entries, seed), bands)
+}
+
+// The same lodgings in another order get the same draw.
+pub proof fn order_is_ignored(one: [Entry], other: [Entry], bands: [Band], seed: [u8]) {
+  require is_permutation(one, other), one.all_distinct(entry => entry.name)
+
+  claim if picks(one, bands, seed) returns first and picks(other, bands, seed) returns second {
+    first == second
+  }
+
+  if by_lot(one, seed) returns first and by_lot(other, seed) returns second {
+    prove is_permutation(first, second)
+    prove second.all_distinct(entry => entry.name)
+    prove first.sorted((a, b) => is_before(a, b, seed))
+    prove second.sorted((a, b) => is_before(a, b, seed))
+    prove every at in 1..second.size { is_before(second[at - 1], second[at], seed) }
+    permutation_sorted(first, second, (a, b) => is_before(a, b, seed))
+    prove identical(first, second)
+  }
+}
+
+spec fn is_before(one: Entry, other: Entry, seed: [u8]) -> Bool {
+  (lot(seed, one.name), one.name[..]) < (lot(seed, other.name), other.name[..])
+}
+
+// The name only decides if two lots are equal, which nobody has ever seen.
+fn by_lot(entries: [Entry], seed: [u8]) -> List<Entry> {
+  claim is_permutation(result, entries)
+  claim every at in 1..result.size { lot(seed, result[at - 1].name) <= lot(seed, result[at].name) }
+
+  entries.sorted_by(entry => (lot(seed, entry.name), entry.name[..]))
+}
+
+fn by_band(entries: [Entry], bands: [Band]) -> List<Pick> {
+  claim if can_draw(entries, bands) { is_true_to_design(result, entries, bands) }
+
   var drawn = List<Pick>()
   for at, band in bands {
-    members = by_lot.filter(entry => band.smallest <= entry.size <= band.largest)
-    for place, entry in take members {
-      status: Status = if place < band.sample { :survey(weight(band)) } else { :reserve }
-      drawn.push(Pick { entry, band: at + 1, rank: place + 1, status })
+    invariant every entry: Entry {
+      drawn.map(pick => pick.entry).count_of(entry)
+        == entries.count_of(entry) * bands[..at].count(done => is_in(entry, done))
     }
+
+    invariant every pick in drawn {
+      1 <= pick.band <= at and is_in(pick.entry, bands[pick.band - 1])
+    }
+
+    invariant if can_draw(entries, bands) {
+      every done in 0..at {
+        drawn.count(pick => pick.band == done + 1 and pick.status is :survey(_))
+          == bands[done].sample
+      }
+    }
+
+    invariant if can_draw(entries, bands) {
+      drawn.count(pick => pick.status is :survey(_)) == bands[..at].sum(done => done.sample)
+    }
+
+    drawn.append(band_picks(entries, band, at + 1))
+  }
+
+  drawn
+}
+
+fn band_picks(entries: [Entry], band: Band, number: Size) -> List<Pick> {
+  claim result.map(pick => pick.entry) == entries.filter(entry => is_in(entry, band))
+  claim every pick in result { pick.band == number and is_in(pick.entry, band) }
+  claim result.count(pick => pick.status is :survey(_)) == min(band.sample, result.size)
+
+  members = entries.filter(entry => band.smallest <= entry.size <= band.largest)
+  var drawn = List<Pick>()
+  for place, entry in members {
+    invariant drawn.map(pick => pick.entry) == members[..place]
+    invariant drawn.count(pick => pick.status is :survey(_)) == min(band.sample, place)
+
+    status: Status = if place < band.sample { :survey(weight(band)) } else { :reserve }
+    drawn.push(Pick { entry, band: number, rank: place + 1, status })
   }
 
   drawn

@@ -12,12 +12,23 @@ pub data Entry { size: Size, name: List<u8>, cells: List<u8> }
 // `headings` is written as an entry's cells are, after the list's byte order mark if it had one.
 pub data Roster { headings: List<u8>, entries: List<Entry> }
 
+// There's an entry for each lodging, with its size.
+pub spec fn matches_lodgings(entries: [Entry], listed: [Lodging]) -> Bool {
+  entries.size == listed.size and every at, entry in entries { entry.size == listed[at].size }
+}
+
 const byte_order_mark = "\u{feff}"
 const name_padding = ascii_set(" \t")
 const needs_quotes = ascii_set(",\"\r\n")
 
 // Reads a list for the second time. `listed` is what `lodgings.parse` found in the same bytes.
 pub fn Roster.parse(bytes: [u8], id_column: Str, listed: [Lodging]) -> Roster {
+  claim if succeeds { matches_lodgings(result.entries, listed) }
+  claim if succeeds { result.entries.all_distinct(entry => entry.name) }
+  claim if succeeds {
+    every entry in result.entries { entry.name.size > 0 }
+  }
+
   // The CSV reader needs UTF-8. This escapes any other bytes, and `raw_name_bytes` restores them.
   text = system.decode_file_name(bytes)
   var reader = csv.reader(text, ',')
@@ -30,6 +41,9 @@ pub fn Roster.parse(bytes: [u8], id_column: Str, listed: [Lodging]) -> Roster {
 
   var entries = List<Entry>(), lines = Map<List<u8>, Size>()
   for lodging in listed {
+    invariant entries.all_distinct(entry => entry.name)
+    invariant every entry in entries { lines.has(entry.name) }
+
     row = next_row(edit reader)
     name = row[name_at].trim_chars(name_padding)
     if name.is_empty() { fail ListError.blank_name(reader.line) }
