@@ -1,7 +1,8 @@
 // Ranks each band's lodgings by lot, so that anyone with the seed can check who is surveyed.
 import sha256
-import ./design { Band }
-import ./roster { Entry, Roster, draw_headings }
+import ./design { Band, follows_rules }
+import ./roster { Entry, Roster, draw_headings, matches_lodgings }
+import ./survey { Survey }
 
 pub type Weight = Decimal(6)
 pub type Status = survey(Weight) | reserve
@@ -15,6 +16,13 @@ spec fn is_in(entry: Entry, band: Band) -> Bool { band.smallest <= entry.size <=
 pub spec fn can_draw(entries: [Entry], bands: [Band]) -> Bool {
   (every entry in entries { bands.count(band => is_in(entry, band)) == 1 })
     and every band in bands { band.sample <= entries.count(entry => is_in(entry, band)) }
+}
+
+// A design that follows the rules can be drawn from the same list's entries.
+pub proof fn design_can_be_drawn(entries: [Entry], bands: [Band], survey: Survey) {
+  claim if follows_rules(bands, survey) and matches_lodgings(entries, survey.lodgings) {
+    can_draw(entries, bands)
+  }
 }
 
 // Every lodging is listed once, in its band, and each band has just its sample surveyed.

@@ -67,6 +67,8 @@ spec fn is_draw(output: [u8], request: Survey, designs: Comparison, options: Opt
           and bands == designs.new_design.bands
           and options.draw is some(typed)
           and seed == system.raw_name_bytes(typed.text())
+          and draw.is_true_to_design(drawn, entries, bands)
+          and drawn.count(pick => pick.status is :survey(_)) == options.budget
           and output == draw.csv(roster, drawn)
       }
   }
@@ -131,7 +133,9 @@ fn run(options: Options) {
       fail Failure.bad_input(e.message())
     }
 
-    print_draw(roster, compare(request), seed)
+    designs = compare(request)
+    proof draw.design_can_be_drawn(roster.entries, designs.new_design.bands, request)
+    print_draw(roster, designs, seed)
   } else {
     write_output(report.text(request, compare(request)))
   }
@@ -145,6 +149,9 @@ fn report_error(exit_code: u8, message: Str) -> u8 {
 fn main() -> u8 {
   // Unless it only showed the help, a run that exits with 0 has written its report or its draw.
   claim if result == 0 { cli.read<Options> failed _ or io.write_stdout returned _ }
+
+  // A refusal prints no part of either.
+  claim if result == 2 { io.write_stdout never called }
 
   options = cli.read<Options>("size-bands") catch e { return cli.report(e) }
   run(options) catch failure {
