@@ -37,11 +37,37 @@ pub spec fn is_true_to_design(drawn: [Pick], entries: [Entry], bands: [Band]) ->
     and drawn.count(pick => pick.status is :survey(_)) == bands.sum(band => band.sample)
 }
 
+// The first ranks are surveyed. A weight is within half a millionth of the band's lodgings over its
+// sample, and above it in a tie.
+spec fn has_right_status(pick: Pick, band: Band) -> Bool {
+  match pick.status {
+    :survey(given) => pick.rank <= band.sample
+      and -band.sample < 2 * (given.units * band.sample - 1_000_000 * band.members) <= band.sample
+    :reserve => pick.rank > band.sample
+  }
+}
+
+spec fn lot_of(entry: Entry, seed: [u8]) -> [u8] { sha256.sha256_of(seed + ":" + entry.name) }
+
+// The bands are in order, and each one's ranks count up from 1 as its lots rise.
+spec fn is_ranked(drawn: [Pick], seed: [u8]) -> Bool {
+  every at, pick in drawn {
+    if at > 0 and drawn[at - 1].band == pick.band {
+      pick.rank == drawn[at - 1].rank + 1
+        and lot_of(drawn[at - 1].entry, seed) <= lot_of(pick.entry, seed)
+    } else {
+      pick.rank == 1 and (at == 0 or drawn[at - 1].band < pick.band)
+    }
+  }
+}
+
 // Returns the lodgings by band and rank.
 pub fn picks(entries: [Entry], bands: [Band], seed: [u8]) -> List<Pick> {
+  claim is_ranked(result, seed)
+  claim every pick in result { has_right_status(pick, bands[pick.band - 1]) }
   claim if can_draw(entries, bands) { is_true_to_design(result, entries, bands) }
 
-  by_band(by_lot(entries, seed), bands)
+  by_band(by_lot(entries, seed), bands, proof_only(seed))
 }
 
 // The same lodgings in another order get the same draw.
@@ -67,19 +93,35 @@ spec fn is_before(one: Entry, other: Entry, seed: [u8]) -> Bool {
   (lot(seed, one.name), one.name[..]) < (lot(seed, other.name), other.name[..])
 }
 
+spec fn has_rising_lots(entries: [Entry], seed: [u8]) -> Bool {
+  entries.sorted((one, other) => lot_of(one, seed) < lot_of(other, seed))
+}
+
 // The name only decides if two lots are equal, which nobody has ever seen.
 fn by_lot(entries: [Entry], seed: [u8]) -> List<Entry> {
   claim is_permutation(result, entries)
-  claim every at in 1..result.size { lot(seed, result[at - 1].name) <= lot(seed, result[at].name) }
+  claim has_rising_lots(result, seed)
 
   entries.sorted_by(entry => (lot(seed, entry.name), entry.name[..]))
 }
 
-fn by_band(entries: [Entry], bands: [Band]) -> List<Pick> {
+fn by_band(entries: [Entry], bands: [Band], seed: ProofOnly<List<u8>>) -> List<Pick> {
+  claim if has_rising_lots(entries, seed) { is_ranked(result, seed) }
+
+  claim every pick in result {
+    1 <= pick.band <= bands.size and has_right_status(pick, bands[pick.band - 1])
+  }
+
   claim if can_draw(entries, bands) { is_true_to_design(result, entries, bands) }
 
   var drawn = List<Pick>()
   for at, band in bands {
+    invariant if has_rising_lots(entries, seed) { is_ranked(drawn, seed) }
+
+    invariant every pick in drawn {
+      1 <= pick.band <= at and has_right_status(pick, bands[pick.band - 1])
+    }
+
     invariant every entry: Entry {
       drawn.map(pick => pick.entry).count_of(entry)
         == entries.count_of(entry) * bands[..at].count(done => is_in(entry, done))
@@ -100,20 +142,33 @@ fn by_band(entries: [Entry], bands: [Band]) -> List<Pick> {
       drawn.count(pick => pick.status is :survey(_)) == bands[..at].sum(done => done.sample)
     }
 
-    drawn.append(band_picks(entries, band, at + 1))
+    drawn.append(band_picks(entries, band, at + 1, seed))
   }
 
   drawn
 }
 
-fn band_picks(entries: [Entry], band: Band, number: Size) -> List<Pick> {
+fn band_picks(entries: [Entry], band: Band, number: Size, seed: ProofOnly<List<u8>>) -> List<Pick> {
+  claim if has_rising_lots(entries, seed) { is_ranked(result, seed) }
+
+  claim every pick in result { has_right_status(pick, band) }
   claim result.map(pick => pick.entry) == entries.filter(entry => is_in(entry, band))
   claim every pick in result { pick.band == number and is_in(pick.entry, band) }
   claim result.count(pick => pick.status is :survey(_)) == min(band.sample, result.size)
 
   members = entries.filter(entry => band.smallest <= entry.size <= band.largest)
   var drawn = List<Pick>()
+  prove if has_rising_lots(entries, seed) { has_rising_lots(members, seed) }
+
   for place, entry in members {
+    invariant drawn.size == place
+    invariant every at, pick in drawn {
+      pick.rank == at + 1
+        and pick.band == number
+        and pick.entry == members[at]
+        and has_right_status(pick, band)
+    }
+
     invariant drawn.map(pick => pick.entry) == members[..place]
     invariant drawn.count(pick => pick.status is :survey(_)) == min(band.sample, place)
 
@@ -124,7 +179,11 @@ fn band_picks(entries: [Entry], band: Band, number: Size) -> List<Pick> {
   drawn
 }
 
-fn lot(seed: [u8], name: [u8]) -> [u8; 32] { sha256.sha256(concat([seed, ":", name])) }
+fn lot(seed: [u8], name: [u8]) -> [u8; 32] {
+  claim result == sha256.sha256_of(seed + ":" + name)
+
+  sha256.sha256(concat([seed, ":", name]))
+}
 
 // How many of the band's lodgings each surveyed one stands for.
 fn weight(band: Band) -> Weight {
