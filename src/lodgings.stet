@@ -49,6 +49,11 @@ pub fn ListError.message(self) -> Text {
 pub fn parse(text: Str, columns: Columns, fill_blanks: Bool = false) -> List<Lodging> {
   claim if succeeds { last read_rows returned rows and keeps_rows(result, rows) }
 
+  // No figure is made up unless the user asked for that.
+  claim if succeeds and not fill_blanks {
+    every lodging in result { not lodging.is_filled }
+  }
+
   // Only the header and the end of the list give no lodging.
   claim if succeeds { result.size == csv.Reader.next.calls.size - 2 }
 
@@ -76,6 +81,10 @@ fn read_rows(
     csv.Reader.next never failed
       and last csv.Reader.next returned false
       and result.size == csv.Reader.next.calls.size - 1
+  }
+
+  claim if succeeds and not allows_blanks {
+    every row in result { row.figure is not none }
   }
 
   var rows = List<Row>()
