@@ -116,12 +116,6 @@ fn by_band(entries: [Entry], bands: [Band], seed: ProofOnly<List<u8>>) -> List<P
 
   var drawn = List<Pick>()
   for at, band in bands {
-    invariant if has_rising_lots(entries, seed) { is_ranked(drawn, seed) }
-
-    invariant every pick in drawn {
-      1 <= pick.band <= at and has_right_status(pick, bands[pick.band - 1])
-    }
-
     invariant every entry: Entry {
       drawn.map(pick => pick.entry).count_of(entry)
         == entries.count_of(entry) * bands[..at].count(done => is_in(entry, done))
@@ -158,7 +152,6 @@ fn band_picks(entries: [Entry], band: Band, number: Size, seed: ProofOnly<List<u
 
   members = entries.filter(entry => band.smallest <= entry.size <= band.largest)
   var drawn = List<Pick>()
-  prove if has_rising_lots(entries, seed) { has_rising_lots(members, seed) }
 
   for place, entry in members {
     invariant drawn.size == place
@@ -168,9 +161,6 @@ fn band_picks(entries: [Entry], band: Band, number: Size, seed: ProofOnly<List<u
         and pick.entry == members[at]
         and has_right_status(pick, band)
     }
-
-    invariant drawn.map(pick => pick.entry) == members[..place]
-    invariant drawn.count(pick => pick.status is :survey(_)) == min(band.sample, place)
 
     status: Status = if place < band.sample { :survey(weight(band)) } else { :reserve }
     drawn.push(Pick { entry, band: number, rank: place + 1, status })

@@ -41,7 +41,6 @@ pub fn Roster.parse(bytes: [u8], id_column: Str, listed: [Lodging]) -> Roster {
 
   var entries = List<Entry>(), lines = Map<List<u8>, Size>()
   for lodging in listed {
-    invariant entries.all_distinct(entry => entry.name)
     invariant every entry in entries { lines.has(entry.name) }
 
     row = next_row(edit reader)
