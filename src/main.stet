@@ -22,7 +22,7 @@ data Options {
   fill_blanks: Bool,                  // estimate each blank figure from the lodging's size
   draw: cli.AnyText?,                 // print the list with this year's sample, not the report
   id_column: Text = "name",           // the column that has each lodging's name, for a draw
-} where draw?.text() != "", "--draw needs a seed that isn't empty"
+}
 
 Options is cli.Cli {
   file as "FILE",
@@ -125,6 +125,11 @@ fn print_draw(roster: Roster, designs: Comparison, seed: cli.AnyText) {
 }
 
 fn run(options: Options) {
+  // As a `where` on Options, this would keep stet from seeing that only FILE is read.
+  if options.draw?.text() == "" {
+    fail Failure.bad_input("--draw needs a seed that isn't empty")
+  }
+
   bytes = io.read(options.file.path()) catch e { fail Failure.bad_input("{e}") }
   request = read_survey(bytes, options)
   if options.draw is some(seed) {

@@ -410,7 +410,7 @@ test "a seed is any text that isn't empty" with scenarios {
     drawn = run_command("island.csv --budget 4 --draw '{seed}'")
     expect drawn.stdout.starts_with("name,size,last_year,draw_band,")
     expect run_command("island.csv --budget 4 --draw ''")
-      == refusal("--draw needs a seed that isn't empty (see --help)")
+      == refusal("--draw needs a seed that isn't empty")
   })
 }
 
