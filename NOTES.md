@@ -1,10 +1,11 @@
 # Notes
 
 ## Open questions
-- **What if a draw's first heading itself begins with a byte order mark, and the list didn't?** That
-  happens if the mark was inside quotes, or in a later column. Written bare, it would start the
-  output with a mark, and a reader would drop it from the heading. So that one heading is quoted,
-  though it may hold no comma, quote or line break.
+- **What if the old design misses `--min-sample`, but has less error than every design that meets
+  it?** Then the new design can't both meet the minimum and be no worse than the old one. SPEC.md
+  promises the second (rule 5), and the ticket doesn't withdraw it. So the old design stands, a draw
+  follows it, and a warning on standard error says that it misses the minimum. If the minimum
+  matters more, rule 5 and SPEC.md have to change.
 
 ## Rules that must always hold
 1. Every lodging is in exactly one band.
@@ -17,13 +18,20 @@
    exactly that band's sample, so on exactly the budget.
 8. The same rows, seed and options give the same draw, in any order of rows.
 9. A refusal exits with 2, and prints nothing on standard output.
+10. Every band of the new design meets the minimum: its sample is at least `--min-sample`, or all of
+    its lodgings. The one exception is where that would break rule 5, and then there's a warning.
+11. Unless the search stopped early, no design that meets the minimum has less error than the new
+    design.
+12. The old design and its error are the same whatever the minimum is.
+13. A minimum of 1 gives the same report and draw as no `--min-sample`.
 
 Rules 1 to 4 hold for both designs.
 
 ## Other rules
 - python/hotel_survey.py is the real old module, so its formula, cuts and rounding stay.
-- One sample in a band is enough.
 - Any gain replaces the old design, even one from rounding. The report then says "0.00% lower".
+- An old design that misses the minimum doesn't win a tie. The report then says "0.00% lower" too,
+  even if both errors are 0.
 - The search stops after a fixed amount of work and not a fixed time, so the same list always gives
   the same design, in any order and on any machine. The printed total doesn't depend on the order
   either.
@@ -42,3 +50,5 @@ Rules 1 to 4 hold for both designs.
   were typed, spaces included.
 - A draw leaves out every column that's named as one of its own four, with or without spaces around
   the name, and even if an option names that column. It also leaves out empty lines.
+- If a draw's first heading itself begins with a byte order mark, and the list didn't, that heading
+  is quoted, so that a reader doesn't drop the mark.
