@@ -29,7 +29,8 @@ type Search {
   reached: List<Map<Int, F64>>,
 }
 
-// Returns the plan with the least variance among those within the budget. `known` is one of those.
+// Returns the plan with the least variance among those that are within the budget and meet the
+// costs' minimum. `known` is one of those.
 pub fn best_plan(
   groups: [Spread],
   costs: Costs,
@@ -91,8 +92,8 @@ fn Search.extend(
     band.add(@groups[end - 1])
     rest = @costs.of_rest(end, bands_after)
     for plan in plans {
-      samples = band.samples_costing_under(@cost_limit() - plan.cost(price) - rest, price)
-      (fewest, most) = samples else break
+      limit = @cost_limit() - plan.cost(price) - rest
+      (fewest, most) = band.samples_costing_under(limit, price, @costs.min_sample) else break
       @steps_left -= most - fewest + 1
       if @steps_left < 0 { return }
       for sample in fewest..=min(most, @budget - plan.samples) {

@@ -1,9 +1,9 @@
 import ./model
-import ./samples { SmallCase }
+import ./samples { SmallCase, with_minimum }
 
 // The search's own price and plan are so good that they leave little to do here, and hide mistakes.
 test "the best plan is found from any price and a poor start" (case: SmallCase, root: u16) {
-  survey = case.survey()
+  survey = with_minimum(case.survey(), each(1..=case.survey().budget))
   var by_size = List.filled(7, Spread {})
   for lodging in survey.lodgings { by_size[lodging.size].add(Spread.of(lodging.figure)) }
   groups = by_size.filter(group => group.members > 0)
@@ -12,7 +12,8 @@ test "the best plan is found from any price and a poor start" (case: SmallCase, 
   for group in groups { everyone.add(group) }
   one_band = Plan {}.with_band(groups.size, everyone, survey.budget)
 
-  costs = Costs.at_price(groups, survey.max_bands, case.unit.figure(root).powi(2))
+  costs =
+    Costs.at_price(groups, survey.max_bands, survey.min_sample, case.unit.figure(root).powi(2))
   outcome = best_plan(groups, costs, survey.budget, one_band, 1_000_000)
   least = model.least_error(survey)
   expect outcome.is_complete()

@@ -18,8 +18,8 @@ pub fn error_of(bands: [(List<F64>, Int)]) -> F64 {
   bands.sum(((figures, sample)) => band_variance(figures.size, spread_of(figures), sample)).sqrt()
 }
 
-// The least error of any design that follows the rules. It tries every first band with every
-// sample, after working out the same for the larger lodgings with one band fewer.
+// The least error of any design that follows the rules and meets the minimum. It tries every first
+// band with every sample, after working out the same for the larger lodgings with one band fewer.
 pub fn least_error(survey: Survey) -> F64 {
   sizes = Set.of(survey.lodgings.map(lodging => lodging.size)).keys().sorted()
 
@@ -33,6 +33,7 @@ pub fn least_error(survey: Survey) -> F64 {
         members = survey.lodgings.filter(lodging => sizes[first] <= lodging.size <= sizes[last])
         spread = spread_of(members.map(lodging => F64(lodging.figure)))
         for sample in 1..=min(members.size, survey.budget) {
+          if sample < survey.min_sample and sample != members.size { continue }
           variance = band_variance(members.size, spread, sample)
           for samples in sample..=survey.budget {
             total = variance + fewer_bands[last + 1][samples - sample]

@@ -19,10 +19,15 @@ pub fn Plan.with_band(take self, end: Size, band: Spread, sample: Int) -> Plan {
 pub fn Plan.cost(self, price: F64) -> F64 { @variance + price * F64(@samples) }
 
 // `least[start][bands]` is the least cost of the groups from `start` on, in at most that many
-// bands.
-pub type Costs { pub readonly price: F64, pub readonly max_bands: Size, least: List<List<F64>> }
+// bands that all meet the minimum.
+pub type Costs {
+  pub readonly price: F64,
+  pub readonly max_bands: Size,
+  pub readonly min_sample: Int,
+  least: List<List<F64>>,
+}
 
-pub fn Costs.at_price(groups: [Spread], max_bands: Size, price: F64) -> Costs {
+pub fn Costs.at_price(groups: [Spread], max_bands: Size, min_sample: Int, price: F64) -> Costs {
   var least = List.filled(groups.size + 1, List.filled(max_bands + 1, 0.0))
   for start in reverse 0..groups.size {
     var row = List.filled(max_bands + 1, F64.infinity()), band = Spread {}
@@ -30,7 +35,7 @@ pub fn Costs.at_price(groups: [Spread], max_bands: Size, price: F64) -> Costs {
       band.add(groups[end - 1])
       lower_each(
         edit row[1..],
-        band.cost(band.cheapest_sample(price), price),
+        band.cost(band.cheapest_sample(price, min_sample), price),
         least[end][..max_bands],
       )
     }
@@ -38,7 +43,7 @@ pub fn Costs.at_price(groups: [Spread], max_bands: Size, price: F64) -> Costs {
     least[start] = row
   }
 
-  Costs { price, max_bands, least }
+  Costs { price, max_bands, min_sample, least }
 }
 
 // Lowers each cost to that of one band followed by the rest, where that's cheaper.
@@ -60,14 +65,15 @@ pub fn Costs.cheapest_plan(self, groups: [Spread]) -> Plan {
     var band = Spread {}, best = (start, band), best_cost = F64.infinity()
     for end in start + 1..=groups.size {
       band.add(groups[end - 1])
-      cost = band.cost(band.cheapest_sample(@price), @price) + @of_rest(end, bands_after)
+      cost =
+        band.cost(band.cheapest_sample(@price, @min_sample), @price) + @of_rest(end, bands_after)
 
       // A tie goes to the longer band, so that a band isn't split for nothing.
       if cost <= best_cost { (best, best_cost) = ((end, band), cost) }
     }
 
     (end, chosen) = best
-    plan = plan.with_band(end, chosen, chosen.cheapest_sample(@price))
+    plan = plan.with_band(end, chosen, chosen.cheapest_sample(@price, @min_sample))
     start = end
   }
 

@@ -17,6 +17,11 @@ pub fn survey_of(rows: [(Int, Int)], budget: Int, bands: Int, unit: Unit = :ones
   Survey.of(lodgings, budget, bands) else panic("the budget is too large")
 }
 
+pub fn with_minimum(survey: Survey, min_sample: Int) -> Survey {
+  Survey.of(survey.lodgings, survey.budget, survey.max_bands, min_sample)
+    else panic("the budget fits")
+}
+
 // There are few sizes, so that lodgings often share one.
 pub type SmallSize = Int where 0 <= it <= 6
 pub type SmallRows = List<(SmallSize, u16)> where 1 <= it.size <= 12

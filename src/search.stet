@@ -1,4 +1,4 @@
-// Chooses the bands and their sample counts together, for the least error.
+// Chooses the bands and their sample counts together, for the least error that the minimum allows.
 //
 // It looks for the price of a sample at which the cheapest plan just spends the budget (a
 // Lagrangian relaxation). That gives a plan that's nearly the best, and the bounds that exact.stet
@@ -7,7 +7,7 @@ import ./exact { Outcome }
 import ./legacy { Quota }
 import ./lodgings { Lodging }
 import ./pricing { Costs, Plan }
-import ./spread { Spread, allocate }
+import ./spread { Spread, allocate, least_budget }
 import ./survey { Survey }
 
 // This is about half a minute's work, or more with many bands. Real lists need a tiny part of it,
@@ -19,13 +19,20 @@ pub const default_steps = 5_000_000_000
 pub data Proposal { quotas: List<Quota>, is_complete: Bool }
 
 pub fn propose(survey: Survey, max_steps: Size = default_steps) -> Proposal {
-  propose_for_sorted(survey.sorted_lodgings(), survey.max_bands, survey.budget, max_steps)
+  propose_for_sorted(
+    survey.sorted_lodgings(),
+    survey.max_bands,
+    survey.budget,
+    survey.min_sample,
+    max_steps,
+  )
 }
 
 // The same lodgings in another order get the same proposal, even if the steps run out.
 pub proof fn order_is_ignored(one: Survey, other: Survey, max_steps: Size) {
   require is_permutation(one.lodgings, other.lodgings)
   require one.budget == other.budget and one.max_bands == other.max_bands
+  require one.min_sample == other.min_sample
 
   claim if propose(one, max_steps) returns first and propose(other, max_steps) returns second {
     first == second
@@ -38,12 +45,13 @@ fn propose_for_sorted(
   lodgings: [Lodging],
   max_bands: Size,
   budget: Int,
+  min_sample: Int,
   max_steps: Size,
 ) -> Proposal {
   (sizes, groups) = group_by_size(lodgings)
-  outcome = best_plan(groups, min(max_bands, groups.size), budget, max_steps)
+  outcome = best_plan(groups, min(max_bands, groups.size), budget, min_sample, max_steps)
   ends = outcome.plan.ends
-  samples = allocate(bands_of(groups, ends), budget)
+  samples = allocate(bands_of(groups, ends), budget, min_sample)
   quotas =
     List.filled_by(ends.size, at => Quota { largest: sizes[ends[at] - 1], sample: samples[at] })
   Proposal { quotas, is_complete: outcome.is_complete() }
@@ -77,17 +85,29 @@ fn bands_of(groups: [Spread], ends: [Size]) -> List<Spread> {
   )
 }
 
-// Returns the best plan that has these boundaries and spends the budget.
-fn spending(groups: [Spread], ends: [Size], budget: Int) -> Plan {
+// Returns the best plan that has these boundaries and spends the budget, or none if that's too
+// small for them all to meet the minimum.
+fn spending(groups: [Spread], ends: [Size], budget: Int, min_sample: Int) -> Plan? {
   bands = bands_of(groups, ends)
+  if least_budget(bands, min_sample) > budget { return none }
+
   var plan = Plan {}
-  for at, sample in allocate(bands, budget) { plan = plan.with_band(ends[at], bands[at], sample) }
+  for at, sample in allocate(bands, budget, min_sample) {
+    plan = plan.with_band(ends[at], bands[at], sample)
+  }
+
   plan
 }
 
 // Returns the plan with the least variance, and of those that tie, one with the fewest bands.
-fn best_plan(groups: [Spread], max_bands: Size, budget: Int, max_steps: Size) -> Outcome {
-  draft = Draft.of(groups, max_bands, budget)
+fn best_plan(
+  groups: [Spread],
+  max_bands: Size,
+  budget: Int,
+  min_sample: Int,
+  max_steps: Size,
+) -> Outcome {
+  draft = Draft.of(groups, max_bands, budget, min_sample)
   var outcome = draft.finish(max_steps)
   tied_variance = outcome.plan.variance * (1.0 + exact.tolerance)
 
@@ -96,7 +116,7 @@ fn best_plan(groups: [Spread], max_bands: Size, budget: Int, max_steps: Size) ->
   var too_few = 0, bands = outcome.plan.ends.size - 1
   while outcome.is_complete() and too_few + 1 < outcome.plan.ends.size {
     if not draft.rules_out(bands, tied_variance) {
-      simpler = Draft.of(groups, bands, budget)
+      simpler = Draft.of(groups, bands, budget, min_sample)
       if not simpler.rules_out(bands, tied_variance) {
         Outcome { plan, steps_left } = simpler.finish(outcome.steps_left)
         outcome.steps_left = steps_left
@@ -115,9 +135,9 @@ fn best_plan(groups: [Spread], max_bands: Size, budget: Int, max_steps: Size) ->
 // with no variance can't be beaten, and needs no costs.
 type Draft { groups: [Spread], budget: Int, plan: Plan, costs: Costs? = none }
 
-fn Draft.of(groups: [Spread], max_bands: Size, budget: Int) -> Draft {
+fn Draft.of(groups: [Spread], max_bands: Size, budget: Int, min_sample: Int) -> Draft {
   everyone = merged(groups)
-  var under = Plan {}.with_band(groups.size, everyone, 1)
+  var under = Plan {}.with_band(groups.size, everyone, min_sample)
   var over = Plan {}.with_band(groups.size, everyone, everyone.members)
   if budget == everyone.members { return Draft { groups, budget, plan: over } }
 
@@ -127,12 +147,11 @@ fn Draft.of(groups: [Spread], max_bands: Size, budget: Int) -> Draft {
     decreases over.samples - under.samples
 
     price = max(under.variance - over.variance, 0.0) / F64(over.samples - under.samples)
-    costs = Costs.at_price(groups, max_bands, price)
+    costs = Costs.at_price(groups, max_bands, min_sample, price)
     cheapest = costs.cheapest_plan(groups)
     if not (under.samples < cheapest.samples < over.samples) {
-      from_under = spending(groups, under.ends, budget)
-      from_over = spending(groups, over.ends, budget)
-      plan = if from_over.variance < from_under.variance { from_over } else { from_under }
+      plans = [under, over].filter_map(plan => spending(groups, plan.ends, budget, min_sample))
+      plan = plans.min_by(plan => plan.variance) else panic("`under` is within the budget")
       return Draft { groups, budget, plan, costs }
     }
 

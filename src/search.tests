@@ -2,7 +2,7 @@ import random
 import ./design { Design }
 import ./lodgings { Lodging }
 import ./model
-import ./samples { SmallCase, Unit, survey_of }
+import ./samples { SmallCase, Unit, survey_of, with_minimum }
 
 fn pairs(survey: Survey) -> List<(Int, Int)> {
   propose(survey).quotas.map(quota => (Int(quota.largest), Int(quota.sample)))
@@ -47,6 +47,13 @@ test "there are no more bands than it takes to have no error" {
   expect pairs(survey_of(rows, 4, 4)) == [(4, 1), (7, 3)]
 }
 
+test "the boundaries are chosen for the minimum, and a small band meets it in full" {
+  survey = survey_of(guesthouses_and_resorts, 5, 4)
+  expect pairs(with_minimum(survey, 2)) == [(6, 2), (700, 3)]
+  expect pairs(with_minimum(survey, 3)) == [(200, 3), (700, 2)]
+  expect pairs(with_minimum(survey, 5)) == [(700, 5)]
+}
+
 test "the search's design passes the check for any survey" (case: SmallCase) {
   survey = case.survey()
   expect Design.of(survey, propose(survey).quotas) succeeds
@@ -79,21 +86,33 @@ test "the order of the list doesn't settle a tie" {
   }
 }
 
-// No design has less error, and any with fewer bands has more.
+fn expect_minimum(design: Design, min_sample: Int) {
+  for band in design.bands {
+    expect band.sample >= min_sample or band.sample == band.members
+  }
+}
+
+// The design meets the minimum. None that does has less error, and any with fewer bands has more.
 fn expect_best(survey: Survey) {
   least = model.least_error(survey)
   proposal = propose(survey)
   expect proposal.is_complete
-  expect (Design.of(survey, proposal.quotas).error - least).abs() <= 1e-9 * least
+  design = Design.of(survey, proposal.quotas)
+  expect_minimum(design, survey.min_sample)
+  expect (design.error - least).abs() <= 1e-9 * least
 
   bands = proposal.quotas.size
   if bands > 1 {
-    simpler = Survey.of(survey.lodgings, survey.budget, bands - 1) else panic("the budget fits")
+    simpler = Survey.of(survey.lodgings, survey.budget, bands - 1, survey.min_sample)
+      else panic("the budget fits")
     expect model.least_error(simpler) > least * (1.0 + 1e-12)
   }
 }
 
-test "no design is better, in a small survey" (case: SmallCase) { expect_best(case.survey()) }
+test "no design is better, in a small survey" (case: SmallCase) {
+  survey = case.survey()
+  for min_sample in 1..=survey.budget { expect_best(with_minimum(survey, min_sample)) }
+}
 
 type AnyLodgings = List<Lodging> where 1 <= it.size <= 10
 
@@ -101,7 +120,10 @@ test "any sizes and figures that can be read get two designs" (lodgings: AnyLodg
   for budget in 1..=lodgings.size {
     survey = Survey.of(lodgings, budget, 1 + Int(pick) % 5) else panic("the budget fits")
     expect Design.equal_bands(survey) succeeds
-    expect Design.of(survey, propose(survey).quotas) succeeds
+    for min_sample in 1..=budget {
+      proposal = propose(with_minimum(survey, min_sample))
+      expect_minimum(Design.of(survey, proposal.quotas), min_sample)
+    }
   }
 }
 
@@ -112,6 +134,7 @@ test "no design is better, at any budget" {
   shape = each(Shape.all)
   bands = each(2, 3, 5)
   unit = each(Unit.ones, Unit.millions)
+  min_sample = each(1, 2, 3, 8)
   var rng = random.new(u64(bands))
   rows = List.filled_by(36, _ => {
     size = 1 + rng.below(1 + rng.below(20))
@@ -126,7 +149,9 @@ test "no design is better, at any budget" {
     (size, figure)
   })
 
-  for budget in 1..=rows.size { expect_best(survey_of(rows, budget, bands, unit)) }
+  for budget in min_sample..=rows.size {
+    expect_best(with_minimum(survey_of(rows, budget, bands, unit), min_sample))
+  }
 }
 
 // A list like this has very many plans that are nearly as good as the best.
@@ -134,12 +159,23 @@ fn regular_survey(unit: Unit = :ones) -> Survey {
   survey_of(List.filled_by(60, at => (at, 10 * at)), 40, 3, unit)
 }
 
-test "the best design is found among many near ties" { expect_best(regular_survey(each(Unit.all))) }
+test "the best design is found among many near ties" {
+  expect_best(with_minimum(regular_survey(each(Unit.all)), each(1, 2, 14, 19, 30)))
+}
 
 test "a search that runs out of steps says so, and its design still follows the rules" {
   proposal = propose(regular_survey(), max_steps: each(0, 100, 5000))
   expect not proposal.is_complete
   expect Design.of(regular_survey(), proposal.quotas) succeeds
+}
+
+test "a search that runs out of steps still meets the minimum" {
+  survey = with_minimum(regular_survey(), each(2, 14, 19, 30))
+  proposal = propose(survey, max_steps: each(0, 100))
+
+  // With the two larger minimums, a price spends the budget exactly, so no steps are needed.
+  expect proposal.is_complete == (survey.min_sample >= 19)
+  expect_minimum(Design.of(survey, proposal.quotas), survey.min_sample)
 }
 
 // This takes millions of steps, so it notices if the limit is set far too low.

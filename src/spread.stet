@@ -31,21 +31,25 @@ pub fn Spread.gain(self, sample: Int) -> F64 {
 // The band's variance plus the cost of its sample, if each sample has this price.
 pub fn Spread.cost(self, sample: Int, price: F64) -> F64 { @variance(sample) + price * F64(sample) }
 
-// The sample with the least cost, which is the first whose gain is no more than the price.
-pub fn Spread.cheapest_sample(self, price: F64) -> Int {
+// A band with fewer members than the minimum meets it by being surveyed in full.
+pub fn Spread.fewest_samples(self, min_sample: Int) -> Int { min(min_sample, @members) }
+
+// The allowed sample with the least cost, which is the first whose gain is no more than the price.
+pub fn Spread.cheapest_sample(self, price: F64, min_sample: Int) -> Int {
   weight = @scale() * F64(@members)
   if weight >= price * F64(@members) * F64(@members - 1) { return @members }
-  ((weight / price + 0.25).sqrt() - 0.5).ceil().to_int_clamped(1, @members)
+  ((weight / price + 0.25).sqrt() - 0.5).ceil()
+    .to_int_clamped(@fewest_samples(min_sample), @members)
 }
 
-// The fewest and the most samples that cost less than the limit. The cost rises on both sides of
-// the cheapest sample, so all those between do too.
-pub fn Spread.samples_costing_under(self, limit: F64, price: F64) -> (Int, Int)? {
-  cheapest = @cheapest_sample(price)
+// The fewest and the most allowed samples that cost less than the limit. The cost rises on both
+// sides of the cheapest sample, so all those between do too.
+pub fn Spread.samples_costing_under(self, limit: F64, price: F64, min_sample: Int) -> (Int, Int)? {
+  cheapest = @cheapest_sample(price, min_sample)
   if @cost(cheapest, price) >= limit { return none }
 
   var fewest = cheapest, most = cheapest
-  while fewest > 1 and @cost(fewest - 1, price) < limit { fewest -= 1 }
+  while fewest > min_sample and @cost(fewest - 1, price) < limit { fewest -= 1 }
   while most < @members and @cost(most + 1, price) < limit { most += 1 }
   (fewest, most)
 }
@@ -55,18 +59,25 @@ fn Spread.scale(self) -> F64 {
   if @members < 2 { 0.0 } else { @squares * F64(@members) / F64(@members - 1) }
 }
 
+// How many samples it takes for all of the bands to meet the minimum.
+pub fn least_budget(bands: [Spread], min_sample: Int) -> Int {
+  bands.sum(band => band.fewest_samples(min_sample))
+}
+
 // Shares the budget among the bands so that their variances add up to the least. Since a band's
-// gains only fall, it's enough to give each sample to the band that gains most.
-pub fn allocate(bands: [Spread], budget: Int) -> List<Int> {
-  require bands.all(band => band.members >= 1)
-  require bands.size <= budget <= bands.sum(band => band.members)
+// gains only fall, it's enough to start each at the minimum, and give each further sample to the
+// band that gains most.
+pub fn allocate(bands: [Spread], budget: Int, min_sample: Int) -> List<Int> {
+  require min_sample >= 1 and bands.all(band => band.members >= 1)
+  require least_budget(bands, min_sample) <= budget <= bands.sum(band => band.members)
 
   claim result.sum() == budget
   claim result.size == bands.size
   claim every at, sample in result { 1 <= sample <= bands[at].members }
+  claim every at, sample in result { sample >= min_sample or sample == bands[at].members }
 
-  var samples = List.filled(bands.size, 1)
-  for spent in bands.size..budget {
+  var samples = bands.map(band => band.fewest_samples(min_sample))
+  for spent in samples.sum()..budget {
     invariant samples.size == bands.size and samples.sum() == spent
 
     at = neediest(bands, samples) else panic("the budget is no more than the bands' members")

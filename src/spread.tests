@@ -37,24 +37,40 @@ test "a small spread among large figures isn't lost" {
 test "no other sample costs less" (figures: Figures, root: u16) {
   band = spread_of(floats(figures))
   price = F64(root).powi(2)
-  least = band.cost(band.cheapest_sample(price), price)
-  for sample in 1..=figures.size { expect least <= band.cost(sample, price) * (1.0 + 1e-12) }
+  min_sample = each(1, 2, 4)
+  cheapest = band.cheapest_sample(price, min_sample)
+  fewest = min(min_sample, figures.size)
+  expect fewest <= cheapest <= figures.size
+  for sample in fewest..=figures.size {
+    expect band.cost(cheapest, price) <= band.cost(sample, price) * (1.0 + 1e-12)
+  }
 }
 
 test "a varied band is surveyed in full before a steady one gets more" {
   bands = [spread_of([10.0, 11.0, 12.0, 13.0]), spread_of([900.0, 5000.0, 20000.0])]
-  expect allocate(bands, 4) == [1, 3]
-  expect allocate(bands, 5) == [2, 3]
+  expect allocate(bands, 4, 1) == [1, 3]
+  expect allocate(bands, 5, 1) == [2, 3]
+}
+
+test "each band gets the minimum first, or all of its members if they're fewer" {
+  bands = [
+    spread_of([5.0, 5.0]),
+    spread_of([8.0, 8.0, 8.0, 8.0]),
+    spread_of([1.0, 90.0, 300.0, 700.0]),
+  ]
+  expect least_budget(bands, 3) == 8
+  expect allocate(bands, 8, 3) == [2, 3, 3]
+  expect allocate(bands, 9, 3) == [2, 3, 4]
 }
 
 test "the whole budget is spent, even if it gains nothing" {
-  expect allocate([spread_of([5.0, 5.0]), spread_of([8.0, 8.0, 8.0])], 4) == [2, 2]
+  expect allocate([spread_of([5.0, 5.0]), spread_of([8.0, 8.0, 8.0])], 4, 1) == [2, 2]
 }
 
 test "no other counts give less variance" (a: Figures, b: Figures, c: Figures, pick: u8) {
   bands = [spread_of(floats(a)), spread_of(floats(b)), spread_of(floats(c))]
   budget = 3 + Int(pick) % (a.size + b.size + c.size - 2)
-  samples = allocate(bands, budget)
+  samples = allocate(bands, budget, 1)
   found = total_variance(bands, samples)
   for i in 1..=a.size {
     for j in 1..=b.size {
