@@ -109,6 +109,11 @@ fn is_valid(bands: [Band], survey: Survey) -> Bool {
     and bands.sum(band => band.sample) == survey.budget
 }
 
+// Only the new design is held to a minimum, so it isn't one of the rules above.
+pub fn Design.meets_minimum(self, min_sample: Int) -> Bool {
+  @bands.all(band => band.sample >= min_sample or band.sample == band.members)
+}
+
 pub fn Design.equal_bands(survey: Survey) -> Design {
   claim if succeeds { follows_rules(result.bands, survey) }
   claim if succeeds { is_legacy_choice(result, survey) }

@@ -31,13 +31,15 @@ fn heading(survey: Survey, total: F64) -> Text {
 }
 
 fn verdict(designs: Comparison) -> Text {
-  old_error = designs.old_design.error
-  saved = old_error - designs.new_design.error
-  if saved == 0.0 {
+  if designs.new_design.bands == designs.old_design.bands {
     return "The search found nothing better, so the old design stands.\n"
   }
 
-  "The new design's error is {percent(saved, old_error)} lower.\n"
+  // An old design that misses the minimum can be replaced even if it has no error.
+  old_error = designs.old_design.error
+  saved = old_error - designs.new_design.error
+  share = if old_error == 0.0 { "0.00%" } else { percent(saved, old_error) }
+  "The new design's error is {share} lower.\n"
 }
 
 fn section(title: Str, design: Design, total: F64) -> Text {

@@ -1,4 +1,4 @@
-import ./samples { survey_of }
+import ./samples { survey_of, with_minimum }
 
 test amount {
   0.0         => "0"
@@ -19,6 +19,13 @@ test size_range {
   Band { smallest: 0, largest: 8, members: 2, sample: 1 }    => "up to 8"
   Band { smallest: 9, largest: 9, members: 2, sample: 1 }    => "9"
   Band { smallest: 9, largest: 1200, members: 2, sample: 1 } => "9 to 1,200"
+}
+
+test "the old design isn't said to stand if it lost a tie, even with no error" {
+  survey = survey_of([(1, 7), (2, 7), (3, 7), (4, 7)], 2, 2)
+  expect verdict(Comparison.of(survey)).ends_with("the old design stands.\n")
+  expect verdict(Comparison.of(with_minimum(survey, 2)))
+    == "The new design's error is 0.00% lower.\n"
 }
 
 test "the report says if the search stopped early" {
