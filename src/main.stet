@@ -1,5 +1,5 @@
-// size-bands FILE --budget N [--bands N] [--size-column NAME] [--figure-column NAME]
-//   [--fill-blanks] [--draw SEED] [--id-column NAME]
+// size-bands FILE --budget N [--bands N] [--min-sample N] [--size-column NAME]
+//   [--figure-column NAME] [--fill-blanks] [--draw SEED] [--id-column NAME]
 import cli
 import glue
 import io
@@ -17,6 +17,7 @@ data Options {
   file: cli.File,
   budget: Count,                      // how many lodgings can be surveyed
   bands: Count = 4,                   // the most bands to use
+  min_sample: Count = 1,              // the fewest to survey in a new band, or all that it has
   size_column: Text = "size",         // the column that has each lodging's size
   figure_column: Text = "last_year",  // the column that has last year's figure
   fill_blanks: Bool,                  // estimate each blank figure from the lodging's size
@@ -50,6 +51,7 @@ spec fn is_requested(request: Survey, options: Options) -> Bool {
   is_the_list
     and request.budget == options.budget
     and request.max_bands == min(options.bands, options.budget)
+    and request.min_sample == options.min_sample
 }
 
 // The output is the draw on the new design, with this seed, of the names in the user's file.
@@ -100,18 +102,24 @@ fn read_survey(bytes: [u8], options: Options) -> Survey {
 
   count = listed.size
 
-  Survey.of(listed, options.budget, options.bands) else fail Failure.bad_input(
+  Survey.of(listed, options.budget, options.bands, options.min_sample) else fail Failure.bad_input(
     "the budget is {options.budget}, but the list has {count.with_noun("lodging", "lodgings")}"
   )
 }
 
 fn compare(request: Survey) -> Comparison {
-  Comparison.of(request) catch e {
+  designs = Comparison.of(request) catch e {
     fail Failure.no_design(match e {
       glue.LibraryError(error) => "the Python module failed: {error.message}"
       design.BrokenRule(_) => "a design broke the survey's rules, so none is shown"
     })
   }
+
+  if not designs.new_design.meets_minimum(request.min_sample) {
+    io.print_error("size-bands: {report.missed_minimum}")
+  }
+
+  designs
 }
 
 fn write_output(output: [u8]) {
@@ -125,9 +133,15 @@ fn print_draw(roster: Roster, designs: Comparison, seed: cli.AnyText) {
 }
 
 fn run(options: Options) {
-  // As a `where` on Options, this would keep stet from seeing that only FILE is read.
+  // As a `where` on Options, these would keep stet from seeing that only FILE is read.
   if options.draw?.text() == "" {
     fail Failure.bad_input("--draw needs a seed that isn't empty")
+  }
+
+  if options.min_sample > options.budget {
+    fail Failure.bad_input(
+      "--min-sample is {options.min_sample}, but the budget is only {options.budget}"
+    )
   }
 
   bytes = io.read(options.file.path()) catch e { fail Failure.bad_input("{e}") }

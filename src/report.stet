@@ -8,6 +8,9 @@ import ./survey { Survey }
 pub const stopped_early =
   "Too many designs were nearly tied to try them all, so a better one may exist."
 
+pub const missed_minimum = "The old design stands, though it doesn't meet --min-sample. "
+  + "Every design that was found to meet it has more error."
+
 pub fn text(survey: Survey, designs: Comparison) -> Text {
   total = lodgings.total(survey.lodgings.map(lodging => lodging.figure))
   old_design = section("Old design: equal bands, proportional samples", designs.old_design, total)
