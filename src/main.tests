@@ -3,7 +3,7 @@ import random
 import server/scenarios { CommandResult, run_command, start_command, write_file }
 import ./legacy { Legacy, Quota }
 import ./printed
-import ./samples { SmallCase, survey_of }
+import ./samples { SmallCase, survey_of, with_minimum }
 
 const island = """
   name,size,last_year
@@ -118,7 +118,7 @@ test "any report is true of its list, and the same in reverse" (case: SmallCase)
     write_file("reversed.csv", csv_of(request.lodgings.reversed()))
     outcome = run_command("list.csv {options}")
     expect outcome.exit_code == 0 and outcome.stderr == ""
-    printed.expect_report(outcome.stdout, request)
+    printed.expect_report(outcome.stdout, outcome.stderr, request)
     expect run_command("reversed.csv {options}") == outcome
   })
 }
@@ -702,5 +702,31 @@ test "an old design that beats all that meet the minimum stands, with a warning"
     expect run_on(list, "--budget 2").stdout.ends_with("so the old design stands.\n")
     expect run_on(list, "--budget 2 --min-sample 2 {draw_option}")
       == CommandResult { stdout: run_on(list, "--budget 2 {draw_option}").stdout, stderr: warning }
+  })
+}
+
+test "any minimum gives a true report, the same old design and a draw to match" (case: SmallCase)
+    with scenarios {
+  request = case.survey()
+  rows = List.filled_by(request.lodgings.size, at => {
+    "Inn {at},{request.lodgings[at].size},{request.lodgings[at].figure}\n"
+  })
+
+  list = "name,size,last_year\n" + rows.join("")
+  usual_options = "--budget {request.budget} --bands {request.max_bands}"
+  with_tool(() => {
+    usual = run_on(list, usual_options)
+    for min_sample in 1..=request.budget {
+      options = "{usual_options} --min-sample {min_sample}"
+      outcome = run_on(list, options)
+      expect outcome.exit_code == 0
+      printed.expect_report(outcome.stdout, outcome.stderr, with_minimum(request, min_sample))
+      expect outcome.stdout.cut_text("New design").0 == usual.stdout.cut_text("New design").0
+      if min_sample == 1 { expect outcome == usual }
+
+      drawn = printed.draw_for(outcome.stdout, list, "2027")
+      expect run_on(list, "{options} --draw 2027")
+        == CommandResult { stdout: drawn, stderr: outcome.stderr }
+    }
   })
 }

@@ -31,10 +31,19 @@ fn expect_amount(line: Str, label: Str, exact: F64) {
   expect (printed - exact).abs() <= min(5e-4 * exact, 0.5) + 1e-12 * exact
 }
 
+fn read_rows(section: Str) -> List<Row> {
+  lines = section.lines()
+  lines[2..lines.size - 1].map(line => read_row(line))
+}
+
+fn meets_minimum(section: Str, min_sample: Int) -> Bool {
+  read_rows(section).all(row => row.sample >= min_sample or row.is_in_full)
+}
+
 // Checks one design's rules and its printed error, and returns the error in full.
 fn checked_error(section: Str, survey: Survey) -> F64 {
   lines = section.lines()
-  rows = lines[2..lines.size - 1].map(line => read_row(line))
+  rows = read_rows(section)
   expect rows.size <= survey.max_bands
   expect rows.sum(row => row.sample) == survey.budget
   for lodging in survey.lodgings {
@@ -54,7 +63,7 @@ fn checked_error(section: Str, survey: Survey) -> F64 {
   error
 }
 
-pub fn expect_report(report: Str, survey: Survey) {
+pub fn expect_report(report: Str, warning: Str, survey: Survey) {
   [heading, old_design, new_design, verdict] =
     report.split_text("\n\n").list() else panic("a report has four parts")
 
@@ -65,22 +74,30 @@ pub fn expect_report(report: Str, survey: Survey) {
   old_error = checked_error(old_design, survey)
   new_error = checked_error(new_design, survey)
   least = model.least_error(survey)
-  expect (new_error - least).abs() <= 1e-9 * least
+  old_stands = new_design.lines()[1..] == old_design.lines()[1..]
+  if meets_minimum(new_design, survey.min_sample) {
+    expect (new_error - least).abs() <= 1e-9 * least
+    expect new_error <= old_error * (1.0 + 1e-9)
+    expect warning == ""
+  } else {
+    // Rounding may settle a tie either way, unless neither design has any error.
+    expect old_stands and old_error < least * (1.0 + 1e-9)
+    expect warning.contains("doesn't meet --min-sample")
+  }
 
-  if new_design.lines()[1..] == old_design.lines()[1..] {
+  if old_stands {
     expect verdict == "The search found nothing better, so the old design stands.\n"
   } else {
     share = verdict.trim_prefix("The new design's error is ").trim_suffix("% lower.\n").to_float()
-    expect share is some(percent)
-      and (percent - 100.0 * (1.0 - new_error / old_error)).abs() <= 0.005 + 1e-9
+    saved = if old_error == 0.0 { 0.0 } else { 1.0 - new_error / old_error }
+    expect share is some(percent) and (percent - 100.0 * saved).abs() <= 0.005 + 1e-9
   }
 }
 
 // Works out the draw that goes with a report, for a list whose first columns are the name and the
 // size, and which has no quotes.
 pub fn draw_for(report: Str, list: Str, seed: Str) -> Text {
-  new_design = report.split_text("\n\n").list()[2].lines()
-  bands = new_design[2..new_design.size - 1].map(line => read_row(line))
+  bands = read_rows(report.split_text("\n\n").list()[2])
   lines = list.lines()
 
   var output = "{lines[0]},draw_band,draw_rank,draw_status,draw_weight\n"

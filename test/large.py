@@ -6,7 +6,7 @@ import random
 import re
 import subprocess
 
-BUDGET, BANDS = 9000, 8
+BUDGET, BANDS, MIN_SAMPLE = 9000, 8, 1000
 BAND_LINE = re.compile(r"^ *\d+  (?:up to |(\d+) to )?(\d+) +(\d+) +(\d+)(  all)?$", re.MULTILINE)
 
 
@@ -45,16 +45,31 @@ def check_design(section, lodgings):
     return printed
 
 
+def run(*options):
+    command = [os.environ["PROGRAM"], "list.csv", f"--budget={BUDGET}", f"--bands={BANDS}", *options]
+    output = subprocess.run(command, stdout=subprocess.PIPE, text=True, check=True).stdout
+    return output.replace(",", "").split("\n\n")[1:]
+
+
+def meets_minimum(section):
+    return all(sample >= MIN_SAMPLE or in_full for *_, sample, in_full in read_bands(section))
+
+
 def main():
     lodgings = make_list()
     with open("list.csv", "w") as file:
         file.write("size,last_year\n")
         file.writelines(f"{size},{figure}\n" for size, figure in lodgings)
 
-    command = [os.environ["PROGRAM"], "list.csv", f"--budget={BUDGET}", f"--bands={BANDS}"]
-    output = subprocess.run(command, stdout=subprocess.PIPE, text=True, check=True).stdout
-    _, old, new, verdict = output.replace(",", "").split("\n\n")
-    assert check_design(new, lodgings) < check_design(old, lodgings) / 2
+    old, new, verdict = run()
+    old_error, new_error = check_design(old, lodgings), check_design(new, lodgings)
+    assert new_error < old_error / 2
+    assert verdict.endswith("% lower.\n"), verdict
+
+    same_old, limited, verdict = run(f"--min-sample={MIN_SAMPLE}")
+    assert same_old == old
+    assert meets_minimum(limited) and not meets_minimum(new)
+    assert new_error < check_design(limited, lodgings) < old_error / 2
     assert verdict.endswith("% lower.\n"), verdict
 
 
