@@ -51,6 +51,15 @@ pub fn Comparison.of(survey: Survey, max_steps: Size = search.default_steps) -> 
     }
   }
 
+  // Beyond the rules for any design, the only reason to refuse is a band that's short of the
+  // minimum.
+  claim if fails BrokenRule(_) {
+    Design.of failed _
+      or any Design.of(_, _) returned found {
+        any band in found.bands { band.sample < min(survey.min_sample, band.members) }
+      }
+  }
+
   old_design = Design.equal_bands(survey)
   proposal = search.propose(survey, max_steps)
   found = Design.of(survey, proposal.quotas)

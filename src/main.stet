@@ -92,6 +92,17 @@ claim before io.write_stdout(output) {
   }
 }
 
+// Nobody gets a band that's short of their minimum without being warned.
+claim before io.write_stdout(_) {
+  any cli.read<Options>(_, _, _, _, _) returned options {
+    any Comparison.of(_, _) returned designs {
+      (every band in designs.new_design.bands {
+        band.sample >= min(options.min_sample, band.members)
+      }) or io.print_error("size-bands: {report.missed_minimum}") called
+    }
+  }
+}
+
 fn read_survey(bytes: [u8], options: Options) -> Survey {
   // A spreadsheet may save names in another encoding. That does no harm, as only numbers are read.
   text = bytes.utf8_lossy()
