@@ -46,7 +46,8 @@ def check_design(section, lodgings):
 
 
 def run(*options):
-    command = [os.environ["PROGRAM"], "list.csv", f"--budget={BUDGET}", f"--bands={BANDS}", *options]
+    command = [os.environ["PROGRAM"], "list.csv", f"--budget={BUDGET}", f"--bands={BANDS}"]
+    command += options
     output = subprocess.run(command, stdout=subprocess.PIPE, text=True, check=True).stdout
     return output.replace(",", "").split("\n\n")[1:]
 
