@@ -63,3 +63,61 @@ come first.
 5. **Should names that look alike be refused?** `Coral Inn`, `coral inn`, and `Coral Inn` with a
    no-break space after it are three lodgings. So a lodging that was entered twice can be surveyed
    twice.
+
+## 2027-01-09, second review, at 78a6a57
+No wrong design or draw was found. There's one small bug in the exit codes, and three more gaps for
+the owner. The code hasn't changed since the first review, so its findings are still open.
+
+### What was tried
+All of it was on the built program, and aimed at what the first review doesn't list.
+- 3,000 generated lists of up to 3,000 lodgings, with awkward figures: from 10^-6 to 10^15 in one
+  list, all just under 10^15, near 10^-100, nearly all 0, or with a few huge outliers. Each new
+  design was as good as a separate search of every design, and warned just when it missed the
+  minimum.
+- 2,000 seeds on the island, with `--budget 16 --min-sample 2`. The weighted totals averaged 801,193
+  (the real one is 800,987), and their spread was 11,722 (the report says 11,513).
+- The island's designs on simulated figures for the next year, and with figures left blank.
+- Damaged and unusual CSV: stray, open and paired quotes, lone CRs, semicolons, UTF-16, Shift JIS,
+  NULs, and characters that look like the draw's own escapes. Also a slow pipe, a link, and a list
+  that was replaced during the search.
+- The Python process killed while idle and while busy, short of memory, or missing. Also signals,
+  misleading Python settings, a moved program, and 24 runs at once.
+- About 380 timed runs, with up to 1,000 bands allowed, 40,000 different sizes, or 5 million
+  lodgings (12 s). None stopped early, so an early stop's design wasn't checked.
+
+### Bug: a Python module that can't start, or dies, doesn't give exit code 1
+It's minor, since nothing goes to standard output and the message gives the reason. It could
+mislead a script that goes by the exit code.
+
+**The right answer** in both cases below is exit code 1. README.md gives 1 "if the Python module
+fails", and 2 "for a bad option or list".
+- Copy tmp/main to another folder without main.foreign, or rename it, and run it on the island with
+  `--budget 16`. **The program** says that the module can't start, and exits with 2, as if the list
+  were bad.
+- On a list of 5 million lodgings with `--budget 50000`, kill the program's Python process while
+  it's busy, as a machine that's out of memory would. **The program** panics with a stack trace, and
+  exits with 101. So it does on that list if `STET_FOREIGN_MB=200` limits Python's memory.
+
+### For the owner to decide
+These follow what README.md or the CSV format says, so they aren't counted as bugs. The likeliest to
+do harm come first.
+1. **Should the report say that `--fill-blanks` can make the error look too small?** Filled figures
+   of one size are all the same, so those lodgings seem not to vary. Blank the island's 36 figures
+   for sizes under 10, as if small lodgings were new to the survey, and use
+   `--budget 16 --fill-blanks`. The new design's error is printed as 6,796. On the real figures,
+   that design's error is 9,882, which is 45% more. README.md says that the errors use the filled
+   figures, but not that this can flatter them.
+2. **Should a cell that holds what looks like another row give a warning?** In a list that's typed
+   by hand, two ditto marks (`"`) in a column make one quoted cell of everything between them. Give
+   the island a last column, `town`, with `"` for Breeze Resort and for the next row, Coral
+   Cottages. `--budget 16` then reports 59 lodgings, with exit code 0. Coral Cottages can't be
+   drawn, yet with `--draw 2027` its line ends in `survey`, which is Breeze Resort's status. A
+   spreadsheet would save the marks safely.
+3. **Are minutes of silence acceptable when most sizes differ?** That could happen if the size is
+   turnover, and not rooms or beds. The list below takes 4 minutes with `--budget 2000`, and the
+   early stop doesn't cut it short. With `--bands 1` it still takes 3 minutes 45 seconds, though
+   there's only one possible design. With the sizes divided by 100, it takes 0.2 s, and the error
+   is only 0.01% more.
+   ```
+   awk 'BEGIN { print "size,last_year"; for (i = 1; i <= 40000; i++) print i "," i * (150 + i * 37 % 101) }'
+   ```
