@@ -730,3 +730,73 @@ test "any minimum gives a true report, the same old design and a draw to match" 
     }
   })
 }
+
+const eight_with_points = """
+  name,size,last_year
+  Alba,3,540
+  Brisa,4,820
+  Coral,6,970
+  Duna,9,1.750
+  Estrela,14,2.430
+  Farol,40,8.160
+  Gaivota,310,72.090
+  Horizonte,720,205.300
+  """
+
+const points_warning =
+  "Figures such as 1.200 were read as decimals. If the points mark thousands, take them out.\n"
+
+test "points that may mark thousands are read as decimals, with a warning" with scenarios {
+  expected = """
+    Surveying 4 of 8 lodgings. Last year's total was 2,620.
+
+    Old design: equal bands, proportional samples
+    Band  Sizes      Lodgings  Sample
+       1  up to 6           3       2
+       2  7 to 14           2       1
+       3  15 to 720         3       1
+    Standard error: 363.5 (13.88% of the total)
+
+    New design: bands and samples chosen together
+    Band  Sizes     Lodgings  Sample
+       1  up to 3          1       1  all
+       2  4 to 6           2       1
+       3  7 to 720         5       2
+    Standard error: 282.7 (10.79% of the total)
+
+    The new design's error is 22.22% lower.
+
+    """
+
+  with_tool(() => {
+    expect run_on(eight_with_points, "--budget 4 --bands 3")
+      == CommandResult { stdout: expected + points_warning, stderr: "size-bands: {points_warning}" }
+  })
+}
+
+test "a figure such as 0.540 shows that the points are decimal ones" with scenarios {
+  list = eight_with_points.replace("540", "0.540").replace("820", "0.820").replace("970", "0.970")
+  expected = """
+    Surveying 4 of 8 lodgings. Last year's total was 292.1.
+
+    Old design: equal bands, proportional samples
+    Band  Sizes      Lodgings  Sample
+       1  up to 6           3       2
+       2  7 to 14           2       1
+       3  15 to 720         3       1
+    Standard error: 246.4 (84.35% of the total)
+
+    New design: bands and samples chosen together
+    Band  Sizes      Lodgings  Sample
+       1  up to 14          5       1
+       2  15 to 720         3       3  all
+    Standard error: 3.461 (1.19% of the total)
+
+    The new design's error is 98.60% lower.
+
+    """
+
+  with_tool(() => {
+    expect run_on(list, "--budget 4 --bands 3") == CommandResult { stdout: expected }
+  })
+}
