@@ -800,3 +800,32 @@ test "a figure such as 0.540 shows that the points are decimal ones" with scenar
     expect run_on(list, "--budget 4 --bands 3") == CommandResult { stdout: expected }
   })
 }
+
+// Whole figures, as their thousands and the rest. The largest have two points.
+type Thousands = Int where 0 <= it <= 1000
+type Rest = Int where 0 <= it <= 999
+type WholeFigures = List<(Thousands, Rest)> where 1 <= it.size <= 8
+
+test "no list with points between thousands is misread in silence" (figures: WholeFigures)
+    with scenarios {
+  var plain = "name,size,last_year\nNew Inn,5,\n", pointed = copy plain
+  for at, (thousands, rest) in figures {
+    figure = 1000 * thousands + rest
+    plain.add("Inn {at},{at + 1},{figure}\n")
+    pointed.add("Inn {at},{at + 1}, {figure.with_commas().replace(",", ".")}\n")
+  }
+
+  with_tool(() => {
+    for options in ["--budget 1 --fill-blanks", "--budget 1 --fill-blanks --draw 2027"] {
+      outcome = run_on(pointed, options)
+      if figures.any(figure => figure.0 == 1000) {
+        expect outcome.exit_code == 2 and outcome.stdout == ""
+      } else {
+        expect outcome.exit_code == 0
+        expect outcome.stderr.contains(points_warning) == figures.any(figure => figure.0 > 0)
+      }
+
+      expect not run_on(plain, options).stderr.contains(points_warning)
+    }
+  })
+}
