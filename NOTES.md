@@ -24,6 +24,7 @@
     design.
 12. The old design and its error are the same whatever the minimum is.
 13. A minimum of 1 gives the same report and draw as no `--min-sample`.
+14. A warning changes no design, error or draw, and doesn't depend on the order of the rows.
 
 Rules 1 to 4 hold for both designs.
 

@@ -9,8 +9,16 @@ pub type Figure = F64 where 0.0 <= it <= 1e15 and it.bits() != F64(-0.0).bits()
 // A size is a count, such as rooms or beds. A filled figure was blank in the list.
 pub data Lodging { size: Size, figure: Figure, is_filled: Bool = false }
 
+// `may_mark_thousands` is true if the figures' points may not be the decimal points that they were
+// read as.
+pub data Listing { lodgings: List<Lodging>, may_mark_thousands: Bool }
+
+// How a figure is written. `grouped` could be a whole number with a point between its thousands,
+// such as 1.200, and `short` is one with too few digits to need a point.
+type Spelling = blank | short | grouped | other
+
 // A lodging as the list gives it, with no figure if that's blank.
-data Row { line: Size, size: Size, figure: Figure? }
+data Row { line: Size, size: Size, figure: Figure?, spelling: Spelling }
 
 // The headings of the two columns that are read. Any other column is ignored.
 pub data Columns { size: Str, figure: Str }
@@ -46,16 +54,18 @@ pub fn ListError.message(self) -> Text {
 
 // Returns a lodging for each row. A row that can't be read fails the whole list, since a lodging
 // that was skipped would be in no band.
-pub fn parse(text: Str, columns: Columns, fill_blanks: Bool = false) -> List<Lodging> {
-  claim if succeeds { last read_rows returned rows and keeps_rows(result, rows) }
+pub fn parse(text: Str, columns: Columns, fill_blanks: Bool = false) -> Listing {
+  claim if succeeds {
+    last read_rows returned rows and keeps_rows(result.lodgings, rows)
+  }
 
   // No figure is made up unless the user asked for that.
   claim if succeeds and not fill_blanks {
-    every lodging in result { not lodging.is_filled }
+    every lodging in result.lodgings { not lodging.is_filled }
   }
 
   // Only the header and the end of the list give no lodging.
-  claim if succeeds { result.size == csv.Reader.next.calls.size - 2 }
+  claim if succeeds { result.lodgings.size == csv.Reader.next.calls.size - 2 }
 
   // A named reader would refuse any repeated heading, even of columns that aren't read.
   var reader = csv.reader(text, ',')
@@ -65,7 +75,8 @@ pub fn parse(text: Str, columns: Columns, fill_blanks: Bool = false) -> List<Lod
   size_at = find_column(reader.row, columns.size)
   figure_at = find_column(reader.row, columns.figure)
   width = reader.row.size
-  filled(read_rows(edit reader, width, size_at, figure_at, fill_blanks))
+  rows = read_rows(edit reader, width, size_at, figure_at, fill_blanks)
+  Listing { lodgings: filled(rows), may_mark_thousands: may_mark_thousands(rows) }
 }
 
 fn read_rows(
@@ -101,10 +112,15 @@ fn read_rows(
       fail ListError.bad_figure(reader.line, figure_cell)
     }
 
-    rows.push(Row { line: reader.line, size, figure })
+    rows.push(Row { line: reader.line, size, figure, spelling: spelling_of(figure_cell) })
   }
 
   rows
+}
+
+// A single figure such as 0.540, 1.5 or 1200 shows that the list's points are decimal ones.
+fn may_mark_thousands(rows: [Row]) -> Bool {
+  rows.any(row => row.spelling is :grouped) and rows.all(row => row.spelling is not :other)
 }
 
 // Each row is one lodging, with its own size, and with its own figure unless that was blank.
@@ -155,6 +171,24 @@ pub fn find_column(headings: [Text], wanted: Str) -> Size {
 }
 
 fn is_blank(cell: Str) -> Bool { cell.trim().is_empty() }
+
+fn spelling_of(cell: Str) -> Spelling {
+  if is_blank(cell) { return :blank }
+
+  (whole, decimals) = cell.trim().cut('.')
+  if not is_digit_group(whole) { return :other }
+
+  rest = decimals else return :short
+  if not whole.starts_with("0") and rest.size == 3 and is_digit_group(rest) {
+    :grouped
+  } else {
+    :other
+  }
+}
+
+fn is_digit_group(text: Str) -> Bool {
+  1 <= text.size <= 3 and text.bytes.all(byte => byte.is_digit())
+}
 
 fn parse_size(cell: Str) -> Size? { Size.of(try cell.trim().to_int()) }
 

@@ -1,5 +1,5 @@
 fn read_list(text: Str) -> List<Lodging> {
-  parse(text, Columns { size: "size", figure: "last_year" })
+  parse(text, Columns { size: "size", figure: "last_year" }).lodgings
 }
 
 test "the columns are found by name, and the others are ignored" {
@@ -47,7 +47,7 @@ test "a missing column is named" {
 }
 
 test "a column can be named just as the list spells it, with its spaces" {
-  expect parse("beds ,nights\n3,90\n", Columns { size: "beds ", figure: "nights" })
+  expect parse("beds ,nights\n3,90\n", Columns { size: "beds ", figure: "nights" }).lodgings
     == [Lodging { size: 3, figure: 90.0 }]
 }
 
@@ -75,7 +75,8 @@ test "a long row isn't read from the wrong columns" {
 
 fn filled_figures(rows: Str) -> List<F64> {
   columns = Columns { size: "size", figure: "last_year" }
-  parse("size,last_year\n{rows}", columns, fill_blanks: true).map(lodging => F64(lodging.figure))
+  parse("size,last_year\n{rows}", columns, fill_blanks: true).lodgings
+    .map(lodging => F64(lodging.figure))
 }
 
 test "a blank is its size times the rate of all the given figures together" {
@@ -111,4 +112,45 @@ test "sizes can add up to more than an Int holds" {
 test "the order of the list doesn't change a filled figure" {
   expect filled_figures("1,\n1,0.1\n0,0.2\n0,0.3")[0]
     == filled_figures("1,\n0,0.3\n0,0.2\n1,0.1")[0]
+}
+
+fn figures_may_mark_thousands(figures: [Str]) -> Bool {
+  text = "size,last_year\n" + figures.map(figure => "1,{figure}\n").join("")
+  parse(text, Columns { size: "size", figure: "last_year" }, fill_blanks: true).may_mark_thousands
+}
+
+test "a point may mark thousands if it has one to three digits before it, and three after" {
+  figure = each("1.200", "1.000", "72.090", "999.999", " 1.200\t")
+  expect figures_may_mark_thousands([figure])
+}
+
+test "a blank or a figure of up to three digits leaves the question open" {
+  figure = each("", " \t", "0", "7", "007", "999", " 540 ")
+  expect figures_may_mark_thousands([figure, "1.200"])
+  expect figures_may_mark_thousands(["1.200", figure])
+  expect not figures_may_mark_thousands([figure, "5"])
+}
+
+test "any other figure shows that the points are decimal ones, wherever it is" {
+  figure = each(
+    "1200",
+    "0540",
+    "0.540",
+    "01.200",
+    "1.20",
+    "1.2000",
+    "1200.000",
+    "1.",
+    ".200",
+    "+5",
+    "-0",
+    "+1.200",
+    "1e3",
+    "1.2e3",
+    "1.200e0",
+  )
+
+  expect not figures_may_mark_thousands([figure])
+  expect not figures_may_mark_thousands([figure, "1.200"])
+  expect not figures_may_mark_thousands(["1.200", figure])
 }

@@ -11,6 +11,7 @@ import ./lodgings { Columns }
 import ./report
 import ./roster { Roster }
 import ./survey { Count, Survey }
+import ./warning { Warning }
 
 // Chooses size bands and sample counts for a hotel survey, from a CSV list of lodgings.
 data Options {
@@ -39,12 +40,12 @@ type Failure = bad_input(Text) | no_design(Text) | write_failed(Text)
 // The survey has every lodging that was parsed from the user's file, and the user's limits.
 spec fn is_requested(request: Survey, options: Options) -> Bool {
   is_the_list = any io.read(path, _) returned bytes {
-    path == options.file.path() and any lodgings.parse(text, columns, fill) returned listed {
+    path == options.file.path() and any lodgings.parse(text, columns, fill) returned listing {
       text == bytes.utf8_lossy()
         and columns.size == options.size_column
         and columns.figure == options.figure_column
         and fill == options.fill_blanks
-        and identical(request.lodgings, listed)
+        and identical(request.lodgings, listing.lodgings)
     }
   }
 
@@ -84,7 +85,10 @@ claim before io.write_stdout(output) {
     any Comparison.of(request, _) returned designs {
       is_requested(request, options)
         and if options.draw is none {
-          output == report.text(request, designs).bytes
+          any lodgings.parse(_, _, _) returned listing {
+            warnings = warning.all_for(listing.may_mark_thousands)
+            output == report.text(request, designs, warnings).bytes
+          }
         } else {
           is_draw(output, request, designs, options)
         }
@@ -103,19 +107,22 @@ claim before io.write_stdout(_) {
   }
 }
 
-fn read_survey(bytes: [u8], options: Options) -> Survey {
+// Also returns whether the figures' points may mark thousands, which no design depends on.
+fn read_survey(bytes: [u8], options: Options) -> (Survey, Bool) {
   // A spreadsheet may save names in another encoding. That does no harm, as only numbers are read.
   text = bytes.utf8_lossy()
   columns = Columns { size: options.size_column, figure: options.figure_column }
-  listed = lodgings.parse(text, columns, options.fill_blanks) catch e {
+  listing = lodgings.parse(text, columns, options.fill_blanks) catch e {
     fail Failure.bad_input(e.message())
   }
 
-  count = listed.size
+  count = listing.lodgings.size
+  request = Survey.of(take listing.lodgings, options.budget, options.bands, options.min_sample)
+    else fail Failure.bad_input(
+      "the budget is {options.budget}, but the list has {count.with_noun("lodging", "lodgings")}"
+    )
 
-  Survey.of(listed, options.budget, options.bands, options.min_sample) else fail Failure.bad_input(
-    "the budget is {options.budget}, but the list has {count.with_noun("lodging", "lodgings")}"
-  )
+  (request, listing.may_mark_thousands)
 }
 
 fn compare(request: Survey) -> Comparison {
@@ -131,6 +138,10 @@ fn compare(request: Survey) -> Comparison {
   }
 
   designs
+}
+
+fn print_warnings(warnings: [Warning]) {
+  for warning in warnings { io.print_error("size-bands: {warning.message()}") }
 }
 
 fn write_output(output: [u8]) {
@@ -156,7 +167,7 @@ fn run(options: Options) {
   }
 
   bytes = io.read(options.file.path()) catch e { fail Failure.bad_input("{e}") }
-  request = read_survey(bytes, options)
+  (request, may_mark_thousands) = read_survey(bytes, options)
   if options.draw is some(seed) {
     // The names are checked first, since the search can be slow.
     roster = Roster.parse(bytes, options.id_column, request.lodgings) catch e {
@@ -164,10 +175,14 @@ fn run(options: Options) {
     }
 
     designs = compare(request)
+    print_warnings(warning.all_for(may_mark_thousands))
     proof draw.design_can_be_drawn(roster.entries, designs.new_design.bands, request)
     print_draw(roster, designs, seed)
   } else {
-    write_output(report.text(request, compare(request)))
+    designs = compare(request)
+    warnings = warning.all_for(may_mark_thousands)
+    print_warnings(warnings)
+    write_output(report.text(request, designs, warnings))
   }
 }
 

@@ -4,6 +4,7 @@ import ./comparison { Comparison }
 import ./design { Band, Design }
 import ./lodgings
 import ./survey { Survey }
+import ./warning { Warning }
 
 pub const stopped_early =
   "Too many designs were nearly tied to try them all, so a better one may exist."
@@ -11,12 +12,13 @@ pub const stopped_early =
 pub const missed_minimum = "The old design stands, though it doesn't meet --min-sample. "
   + "Every design that was found to meet it has more error."
 
-pub fn text(survey: Survey, designs: Comparison) -> Text {
+pub fn text(survey: Survey, designs: Comparison, warnings: [Warning]) -> Text {
   total = lodgings.total(survey.lodgings.map(lodging => lodging.figure))
   old_design = section("Old design: equal bands, proportional samples", designs.old_design, total)
   new_design = section("New design: bands and samples chosen together", designs.new_design, total)
   caveat = if designs.is_search_complete { "" } else { "{stopped_early}\n" }
   [heading(survey, total), old_design, new_design, verdict(designs) + caveat].join("\n")
+    + warnings.map(warning => "{warning.message()}\n").join("")
 }
 
 // `total` includes the figures that were filled in.

@@ -30,6 +30,9 @@ test "the old design isn't said to stand if it lost a tie, even with no error" {
 
 test "the report says if the search stopped early" {
   survey = survey_of(List.filled_by(60, at => (at, 10 * at)), 40, 3)
-  expect text(survey, Comparison.of(survey, max_steps: 0)).ends_with("a better one may exist.\n")
-  expect text(survey, Comparison.of(survey)).ends_with("% lower.\n")
+  stopped = Comparison.of(survey, max_steps: 0)
+  expect text(survey, stopped, []).ends_with("a better one may exist.\n")
+  expect text(survey, stopped, [:thousands_points])
+    .ends_with("a better one may exist.\n{Warning.thousands_points.message()}\n")
+  expect text(survey, Comparison.of(survey), []).ends_with("% lower.\n")
 }

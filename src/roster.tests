@@ -1,8 +1,8 @@
 import ./lodgings { Columns }
 
 fn read_roster(bytes: [u8], id_column: Str = "name") -> Roster {
-  listed = lodgings.parse(bytes.utf8_lossy(), Columns { size: "size", figure: "last_year" })
-  Roster.parse(bytes, id_column, listed)
+  listing = lodgings.parse(bytes.utf8_lossy(), Columns { size: "size", figure: "last_year" })
+  Roster.parse(bytes, id_column, listing.lodgings)
 }
 
 // Reads a list that has these cells in its column of names.
