@@ -829,3 +829,69 @@ test "no list with points between thousands is misread in silence" (figures: Who
     }
   })
 }
+
+const eight = """
+  name,size,last_year
+  Alba,3,540
+  Brisa,4,820
+  Coral,6,970
+  Duna,9,1750
+  Estrela,14,2430
+  Farol,40,8160
+  Gaivota,310,72090
+  Horizonte,720,205300
+  """
+
+fn totals_warning(size: Str) -> Text {
+  "The row of size {size} may be a row of totals, as the other sizes add up to that.\n"
+}
+
+test "a row of totals is kept, with a warning" with scenarios {
+  expected = """
+    Surveying 5 of 9 lodgings. Last year's total was 584,120.
+
+    Old design: equal bands, proportional samples
+    Band  Sizes        Lodgings  Sample
+       1  up to 6             3       2
+       2  7 to 40             3       2
+       3  41 to 1,106         3       1
+    Standard error: 271,436 (46.47% of the total)
+
+    New design: bands and samples chosen together
+    Band  Sizes        Lodgings  Sample
+       1  up to 14            5       1
+       2  15 to 1,106         4       4  all
+    Standard error: 3,461 (0.59% of the total)
+
+    The new design's error is 98.72% lower.
+
+    """
+
+  line = totals_warning("1,106")
+  with_tool(() => {
+    expect run_on("{eight}\nTotal,1106,292060\n", "--budget 5 --bands 3")
+      == CommandResult { stdout: expected + line, stderr: "size-bands: {line}" }
+  })
+}
+
+test "a draw warns of a row of totals on standard error alone" with scenarios {
+  list = eight.replace("Alba", "Total,1106,292060\nAlba")
+  expected = """
+    name,size,last_year,draw_band,draw_rank,draw_status,draw_weight
+    Estrela,14,2430,1,1,survey,5.000000
+    Coral,6,970,1,2,reserve,
+    Brisa,4,820,1,3,reserve,
+    Alba,3,540,1,4,reserve,
+    Duna,9,1750,1,5,reserve,
+    Gaivota,310,72090,2,1,survey,1.000000
+    Horizonte,720,205300,2,2,survey,1.000000
+    Farol,40,8160,2,3,survey,1.000000
+    Total,1106,292060,2,4,survey,1.000000
+
+    """
+
+  with_tool(() => {
+    expect run_on(list, "--budget 5 --bands 3 --draw -5")
+      == CommandResult { stdout: expected, stderr: "size-bands: {totals_warning("1,106")}" }
+  })
+}
