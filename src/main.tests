@@ -895,3 +895,24 @@ test "a draw warns of a row of totals on standard error alone" with scenarios {
       == CommandResult { stdout: expected, stderr: "size-bands: {totals_warning("1,106")}" }
   })
 }
+
+// The totals of a single lodging would look just like a second one.
+type SeveralSizes = List<u32> where it.count(size => size > 0) >= 2 and it.size <= 8
+
+test "no row of totals passes in silence, wherever it is" (sizes: SeveralSizes, place: u8)
+    with scenarios {
+  total = sizes.sum(size => Int(size))
+  var rows = List.filled_by(sizes.size, at => "Inn {at},{sizes[at]},{100 * at}\n")
+  rows.insert(Int(place) % (rows.size + 1), "All,{total},\n")
+  list = "name,size,last_year\n" + rows.join("")
+  line = totals_warning(total.with_commas())
+  with_tool(() => {
+    outcome = run_on(list, "--budget 2 --fill-blanks")
+    expect outcome.exit_code == 0 and outcome.stderr == "size-bands: {line}"
+    expect outcome.stdout.ends_with(line)
+    expect run_on(list, "--budget 2 --fill-blanks --draw 2027") == CommandResult {
+      stdout: printed.draw_for(outcome.stdout, list, "2027"),
+      stderr: outcome.stderr,
+    }
+  })
+}
