@@ -86,7 +86,7 @@ claim before io.write_stdout(output) {
       is_requested(request, options)
         and if options.draw is none {
           any lodgings.parse(_, _, _) returned listing {
-            warnings = warning.all_for(listing.may_mark_thousands)
+            warnings = warning.all_for(request, listing.may_mark_thousands)
             output == report.text(request, designs, warnings).bytes
           }
         } else {
@@ -175,12 +175,12 @@ fn run(options: Options) {
     }
 
     designs = compare(request)
-    print_warnings(warning.all_for(may_mark_thousands))
+    print_warnings(warning.all_for(request, may_mark_thousands))
     proof draw.design_can_be_drawn(roster.entries, designs.new_design.bands, request)
     print_draw(roster, designs, seed)
   } else {
     designs = compare(request)
-    warnings = warning.all_for(may_mark_thousands)
+    warnings = warning.all_for(request, may_mark_thousands)
     print_warnings(warnings)
     write_output(report.text(request, designs, warnings))
   }

@@ -117,7 +117,8 @@ test "any report is true of its list, and the same in reverse" (case: SmallCase)
     write_file("list.csv", csv_of(request.lodgings))
     write_file("reversed.csv", csv_of(request.lodgings.reversed()))
     outcome = run_command("list.csv {options}")
-    expect outcome.exit_code == 0 and outcome.stderr == ""
+    expect outcome.exit_code == 0
+    expect outcome.stderr == printed.as_stderr(printed.totals_warning(request.sizes()))
     printed.expect_report(outcome.stdout, outcome.stderr, request)
     expect run_command("reversed.csv {options}") == outcome
   })
@@ -445,6 +446,7 @@ test "any draw follows its report, in any order of rows" (case: SmallCase, seed:
   })
 
   list = "name,size,last_year\n" + rows.join("")
+  stderr = printed.as_stderr(printed.totals_warning(request.sizes().map(size => size + 1)))
   rng.shuffle(edit rows)
   options = "--budget {request.budget} --bands {request.max_bands} --fill-blanks"
   with_tool(() => {
@@ -453,7 +455,8 @@ test "any draw follows its report, in any order of rows" (case: SmallCase, seed:
     expected = printed.draw_for(run_command("list.csv {options}").stdout, list, "{seed}")
     expect expected.count(",survey,") == request.budget
     for file in ["list.csv", "shuffled.csv"] {
-      expect run_command("{file} {options} --draw {seed}") == CommandResult { stdout: expected }
+      expect run_command("{file} {options} --draw {seed}")
+        == CommandResult { stdout: expected, stderr }
     }
   })
 }

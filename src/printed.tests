@@ -63,9 +63,30 @@ fn checked_error(section: Str, survey: Survey) -> F64 {
   error
 }
 
-pub fn expect_report(report: Str, warning: Str, survey: Survey) {
+// The line that warns of a row of totals, or nothing if these sizes don't call for it.
+pub fn totals_warning(sizes: [Int]) -> Text {
+  for at, size in sizes {
+    if sizes.count(other => other > 0) >= 3 and size == sizes[..at].sum() + sizes[at + 1..].sum() {
+      return "The row of size {size.with_commas()} may be a row of totals, "
+        + "as the other sizes add up to that.\n"
+    }
+  }
+
+  ""
+}
+
+// Warnings as they go to standard error.
+pub fn as_stderr(warnings: Str) -> Text {
+  warnings.lines().map(line => "size-bands: {line}\n").join("")
+}
+
+// The list mustn't have figures such as 1.200, which a survey doesn't show.
+pub fn expect_report(report: Str, stderr: Str, survey: Survey) {
+  warnings = totals_warning(survey.sizes())
+  expect report.ends_with(warnings) and stderr.ends_with(as_stderr(warnings))
+  warning = stderr.trim_suffix(as_stderr(warnings))
   [heading, old_design, new_design, verdict] =
-    report.split_text("\n\n").list() else panic("a report has four parts")
+    report.trim_suffix(warnings).split_text("\n\n").list() else panic("a report has four parts")
 
   expect heading.starts_with("Surveying {survey.budget} of {survey.lodgings.size} lodging")
   expect_amount(heading, "total was ", survey.lodgings.sum(lodging => F64(lodging.figure)))

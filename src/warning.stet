@@ -1,18 +1,32 @@
 // What the user should check before relying on a report or a draw. Warnings are worked out once the
 // designs have been chosen, and change nothing in them.
+import ./lodgings { Lodging }
+import ./survey { Survey }
 
-pub type Warning = thousands_points
+pub type Warning = thousands_points | row_of_totals(Size)
 
 pub fn Warning.message(self) -> Text {
   match self {
     :thousands_points =>
       "Figures such as 1.200 were read as decimals. If the points mark thousands, take them out."
+    :row_of_totals(size) => "The row of size {size.with_commas()} may be a row of totals, "
+      + "as the other sizes add up to that."
   }
 }
 
 // Returns the warnings in the order that they're printed.
-pub fn all_for(may_mark_thousands: Bool) -> List<Warning> {
+pub fn all_for(survey: Survey, may_mark_thousands: Bool) -> List<Warning> {
   var warnings = List<Warning>()
   if may_mark_thousands { warnings.push(:thousands_points) }
+  if size_of_totals(survey.lodgings) is some(size) { warnings.push(:row_of_totals(size)) }
   warnings
+}
+
+// Finds a size that equals all the others added up. It takes three rows with a size, since two
+// lodgings of the same size would each look like the other's total.
+fn size_of_totals(rows: [Lodging]) -> Size? {
+  if rows.count(row => row.size > 0) < 3 { return none }
+
+  total = rows.sum(row => i128(row.size))
+  rows.first_where(row => i128(row.size) == total - i128(row.size))?.size
 }
