@@ -919,3 +919,48 @@ test "no row of totals passes in silence, wherever it is" (sizes: SeveralSizes, 
     }
   })
 }
+
+test "ditto marks that would swallow a lodging are refused, with the line" with scenarios {
+  list = """
+    name,size,last_year,town
+    Alba,3,540,Porto Novo
+    Brisa,4,820,"
+    Coral,6,970,"
+    Duna,9,1750,Vila Alta
+    Estrela,14,2430,Praia
+
+    """
+
+  draw_option = each("", "--draw 2027")
+  with_tool(() => {
+    outcome = run_on(list, "--budget 2 {draw_option}")
+    expect outcome.exit_code == 2 and outcome.stdout == ""
+    expect outcome.stderr.starts_with("size-bands: line 3: ")
+    expect outcome.stderr.contains("ditto marks")
+  })
+}
+
+test "addresses on several lines, and ditto marks that a spreadsheet saved, are kept"
+    with scenarios {
+  list = [
+    "name,size,last_year,address\n",
+    "Alba,3,540,\"Quay 2, upstairs,\nOld Town, Porto Novo,\n\"\n",
+    "Brisa,4,820,\"\"\"\"\n",
+    "Coral,6,970,\"\"\"\"\n",
+    "Duna,9,1750,\"\nVila Alta\n\"\n",
+    "Estrela,14,2430,\", Praia,\"\n",
+  ].join("")
+
+  expected = [
+    "name,size,last_year,address,draw_band,draw_rank,draw_status,draw_weight\n",
+    "Brisa,4,820,\"\"\"\",1,1,survey,3.000000\n",
+    "Coral,6,970,\"\"\"\",1,2,reserve,\n",
+    "Alba,3,540,\"Quay 2, upstairs,\nOld Town, Porto Novo,\n\",1,3,reserve,\n",
+    "Duna,9,1750,\"\nVila Alta\n\",2,1,survey,1.000000\n",
+    "Estrela,14,2430,\", Praia,\",2,2,survey,1.000000\n",
+  ].join("")
+
+  with_tool(() => {
+    expect run_on(list, "--budget 3 --bands 2 --draw 2027") == CommandResult { stdout: expected }
+  })
+}
