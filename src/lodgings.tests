@@ -154,3 +154,22 @@ test "any other figure shows that the points are decimal ones, wherever it is" {
   expect not figures_may_mark_thousands([figure, "1.200"])
   expect not figures_may_mark_thousands(["1.200", figure])
 }
+
+// Each bit of `marks` puts a ditto mark in one cell: first, in the middle or last on its line.
+test "no ditto marks lose a lodging, wherever they're typed" {
+  line_end = each("\n", "\r\n")
+  for marks in 0..1 << 12 {
+    cells = List.filled_by(12, at => if (marks >> at) % 2 == 1 { "\"" } else { "note" })
+    var text = ""
+    for at, (size, figure) in [("size", "last_year"), ("1", "10"), ("2", "20"), ("3", "30")] {
+      text.add("{cells[3 * at]},{size},{cells[3 * at + 1]},{figure},{cells[3 * at + 2]}{line_end}")
+    }
+
+    listed = read_list(text) catch _ {
+      expect marks != 0
+      continue
+    }
+
+    expect listed == List.filled_by(3, at => Lodging { size: at + 1, figure: F64(10 * (at + 1)) })
+  }
+}
