@@ -25,6 +25,7 @@ pub data Columns { size: Str, figure: Str }
 
 pub type ListError =
   | not_csv(csv.ParseError)
+  | ditto_marks(line: Int)
   | missing_column(Text)
   | repeated_column(Text)
   | bad_size(line: Int, cell: Text)
@@ -37,6 +38,9 @@ pub type ListError =
 pub fn ListError.message(self) -> Text {
   match self {
     :not_csv(error) => "line {error.line}: {error.kind.message()}"
+    :ditto_marks(line) =>
+      "line {line}: ditto marks (\") seem to have joined several rows into one. "
+        + "Write out what they stand for"
     :missing_column(heading) => "there's no column named \"{heading}\""
     :repeated_column(heading) => "there's more than one column named \"{heading}\""
     :bad_size(line, cell) => "line {line}: the size \"{cell}\" isn't a whole number from 0 to 2^56"
@@ -69,8 +73,7 @@ pub fn parse(text: Str, columns: Columns, fill_blanks: Bool = false) -> Listing 
 
   // A named reader would refuse any repeated heading, even of columns that aren't read.
   var reader = csv.reader(text, ',')
-  has_header = reader.next() catch e { fail ListError.not_csv(e) }
-  if not has_header { fail ListError.missing_column(columns.size) }
+  if not next_row(edit reader) { fail ListError.missing_column(columns.size) }
 
   size_at = find_column(reader.row, columns.size)
   figure_at = find_column(reader.row, columns.figure)
@@ -99,7 +102,7 @@ fn read_rows(
   }
 
   var rows = List<Row>()
-  while (reader.next() catch e { fail ListError.not_csv(e) }) {
+  while next_row(edit reader) {
     if reader.row.size != width {
       fail ListError.not_csv(csv.ParseError { line: reader.line, kind: :wrong_cell_count })
     }
@@ -116,6 +119,25 @@ fn read_rows(
   }
 
   rows
+}
+
+// Reads the header or a lodging's row, or returns false at the end of the list.
+fn next_row(edit reader: csv.Reader) -> Bool {
+  has_row = reader.next() catch e { fail ListError.not_csv(e) }
+  if has_row and reader.row.any(cell => is_between_ditto_marks(cell)) {
+    fail ListError.ditto_marks(reader.line)
+  }
+
+  has_row
+}
+
+// CSV takes two ditto marks (") for the quotes around one cell. Each was a whole cell as it was
+// typed, so what lies between them begins and ends with a separator.
+fn is_between_ditto_marks(cell: [u8]) -> Bool {
+  cell.first() is some(',' | '\r' | '\n')
+    and cell.last() is some(',' | '\r' | '\n')
+    and cell.has(',')
+    and (cell.has('\r') or cell.has('\n'))
 }
 
 // A single figure such as 0.540, 1.5 or 1200 shows that the list's points are decimal ones.

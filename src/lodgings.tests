@@ -17,7 +17,18 @@ table OtherHeading | heading: Str {
   quoted           | "last_year,\n\"size\""
 }
 
-test "other columns make no difference" (others: List<(OtherHeading, Text)>, a: u8, b: u8) {
+fn looks_like_ditto_marks(cell: Str) -> Bool {
+  separators = [",", "\r", "\n"]
+  ["\r", "\n"].any(line_break => cell.contains(",") and cell.contains(line_break))
+    and separators.any(separator => cell.starts_with(separator))
+    and separators.any(separator => cell.ends_with(separator))
+}
+
+test "other columns make no difference, short of ditto marks" (
+  others: List<(OtherHeading, Text)>,
+  a: u8,
+  b: u8,
+) {
   var columns = others.map(((other, cell)) => ("{other.heading}", cell))
   columns.insert(Int(a) % (columns.size + 1), ("size", "4"))
   columns.insert(Int(b) % (columns.size + 1), ("last_year", "310.5"))
@@ -25,7 +36,12 @@ test "other columns make no difference" (others: List<(OtherHeading, Text)>, a: 
   var writer = csv.Writer.for_programs(',')
   writer.write_row(columns.map(column => column.0))
   writer.write_row(columns.map(column => column.1))
-  expect read_list(writer.take_text()) == [Lodging { size: 4, figure: 310.5 }]
+  text = writer.take_text()
+  if others.any(other => looks_like_ditto_marks(other.1)) {
+    expect read_list(text) fails :ditto_marks(_)
+  } else {
+    expect read_list(text) == [Lodging { size: 4, figure: 310.5 }]
+  }
 }
 
 test "a figure keeps all of its decimals" {
@@ -156,7 +172,7 @@ test "any other figure shows that the points are decimal ones, wherever it is" {
 }
 
 // Each bit of `marks` puts a ditto mark in one cell: first, in the middle or last on its line.
-test "no ditto marks lose a lodging, wherever they're typed" {
+test "no ditto marks lose a lodging, unless a pair has only a line break between them" {
   line_end = each("\n", "\r\n")
   for marks in 0..1 << 12 {
     cells = List.filled_by(12, at => if (marks >> at) % 2 == 1 { "\"" } else { "note" })
@@ -170,6 +186,25 @@ test "no ditto marks lose a lodging, wherever they're typed" {
       continue
     }
 
-    expect listed == List.filled_by(3, at => Lodging { size: at + 1, figure: F64(10 * (at + 1)) })
+    everyone = List.filled_by(3, at => Lodging { size: at + 1, figure: F64(10 * (at + 1)) })
+    expect listed == everyone or csv.rows(text, ',').any(row => row.has(line_end))
   }
+}
+
+test "a cell is taken for ditto marks by its two ends, a comma and a line break" {
+  cell = each(",\n", "\n,", "\r,", ",\r", ",a\nb,", "\na,b\n", "\r\na,b\r\n", ",a\rb,")
+  expect read_list("size,last_year,note\n1,1,\"{cell}\"\n") fails :ditto_marks(2)
+}
+
+test "a cell that lacks any of those is read" {
+  cell = each("", ",", "\n", ",a,", "\r\na\r\n", "a,\n", ",\na", " \na,", "\na, ")
+  expect read_list("size,last_year,note\n1,1,\"{cell}\"\n").size == 1
+}
+
+test "ditto marks are named before the faults that they cause, with the line where the row starts" {
+  expect read_list("\nsize,\",a\n1,\",b\n") fails :ditto_marks(2)
+  expect read_list("size,last_year\n\",10\n\",20\n") fails :ditto_marks(2)
+  expect read_list(
+    "size,last_year,a,b\n1,1,\"x\ny\",\n\n2,2,\"x\ny\",\"\n3,3,\",z\n"
+  ) fails :ditto_marks(5)
 }

@@ -69,8 +69,8 @@ test "a cell is quoted only for a comma, a quote or a line break" {
 }
 
 test "any bytes are kept, in a heading or a cell" (bytes: List<u8>) {
-  // The comma is there so that it has to be quoted.
-  cell = concat(["\"", bytes.replace("\"", "\"\""), ",\""])
+  // The comma is there so that it has to be quoted, and the x so that it can't be ditto marks.
+  cell = concat(["\"", bytes.replace("\"", "\"\""), ",x\""])
   roster = read_roster(concat([cell, ",name,size,last_year\n", cell, ",x,1,1\n"]))
   expect roster.headings == concat([cell, ",name,size,last_year,"])
   expect roster.entries[0].cells == concat([cell, ",x,1,1,"])
