@@ -964,3 +964,11 @@ test "addresses on several lines, and ditto marks that a spreadsheet saved, are 
     expect run_on(list, "--budget 3 --bands 2 --draw 2027") == CommandResult { stdout: expected }
   })
 }
+
+const forgotten_seed = "--draw needs a seed after it, and a seed can't begin with two dashes"
+
+test "an option isn't taken for a forgotten seed" with scenarios {
+  with_tool(() => {
+    expect run_on(eight, "--budget 4 --draw --fill-blanks") == refusal(forgotten_seed)
+  })
+}
