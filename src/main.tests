@@ -972,3 +972,17 @@ test "an option isn't taken for a forgotten seed" with scenarios {
     expect run_on(eight, "--budget 4 --draw --fill-blanks") == refusal(forgotten_seed)
   })
 }
+
+// The options come from the help, so that one which is added later is tried too.
+test "a forgotten seed is refused by name, whichever option comes next" with scenarios {
+  with_tool(() => {
+    names = run_command("--help").stdout.words().filter(word => word.starts_with("--"))
+    expect names.has("--budget") and names.has("--fill-blanks")
+    for name in names {
+      for next in ["{name}", "{name} 2", "{name}=2"] {
+        expect run_on(eight, "--budget 4 --draw {next}") == refusal(forgotten_seed)
+        expect run_on(eight, "--draw {next}") == refusal(forgotten_seed)
+      }
+    }
+  })
+}
