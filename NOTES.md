@@ -47,8 +47,8 @@ Rules 1 to 4 hold for both designs.
   tabs, line breaks and form feeds. A no-break space isn't one of those.
 - A filled figure isn't rounded to a whole number. If the given figures' sizes add up to 0, the
   refusal gives the first blank's line. Otherwise it gives the first that would pass 10^15.
-- The word after `--draw` is the seed, even if it begins with a dash. Its bytes are hashed as they
-  were typed, spaces included.
+- The word after `--draw` is the seed, even if it begins with one dash, as `-h` does. Its bytes are
+  hashed as they were typed, spaces included. Two dashes are refused even in `--draw=--2027`.
 - A draw leaves out every column that's named as one of its own four, with or without spaces around
   the name, and even if an option names that column. It also leaves out empty lines.
 - If a draw's first heading itself begins with a byte order mark, and the list didn't, that heading

@@ -37,6 +37,8 @@ Options is cli.Cli {
 // The ways that a run can fail. Each one holds the message for the user.
 type Failure = bad_input(Text) | no_design(Text) | write_failed(Text)
 
+const forgotten_seed = "--draw needs a seed after it, and a seed can't begin with two dashes"
+
 // The survey has every lodging that was parsed from the user's file, and the user's limits.
 spec fn is_requested(request: Survey, options: Options) -> Bool {
   is_the_list = any io.read(path, _) returned bytes {
@@ -93,6 +95,13 @@ claim before io.write_stdout(output) {
           is_draw(output, request, designs, options)
         }
     }
+  }
+}
+
+// No draw is made with a seed that could be an option's name.
+claim before draw.picks(_, _, _) {
+  any cli.read<Options>(_, _, _, _, _) returned options {
+    options.draw is some(seed) and not seed.text().starts_with("--")
   }
 }
 
@@ -154,10 +163,16 @@ fn print_draw(roster: Roster, designs: Comparison, seed: cli.AnyText) {
   write_output(draw.csv(roster, drawn))
 }
 
+fn looks_like_option(word: Str) -> Bool { word.starts_with("--") }
+
 fn run(options: Options) {
   // As a `where` on Options, these would keep stet from seeing that only FILE is read.
   if options.draw?.text() == "" {
     fail Failure.bad_input("--draw needs a seed that isn't empty")
+  }
+
+  if options.draw is some(seed) and looks_like_option(seed.text()) {
+    fail Failure.bad_input(forgotten_seed)
   }
 
   if options.min_sample > options.budget {
@@ -191,6 +206,18 @@ fn report_error(exit_code: u8, message: Str) -> u8 {
   io.report(exit_code, "size-bands: {system.unquoted_line(message)}")
 }
 
+// In `--draw --bands 3`, cli takes --bands for the seed, and would blame the 3 that's left over.
+fn report_bad_options(error: cli.Error) -> u8 {
+  words = Env.args()
+  for at in 1..words.size {
+    if words[at - 1] == "--draw" and looks_like_option(words[at]) {
+      return report_error(2, forgotten_seed)
+    }
+  }
+
+  cli.report(error)
+}
+
 fn main() -> u8 {
   // Unless it only showed the help, a run that exits with 0 has written its report or its draw.
   claim if result == 0 { cli.read<Options> failed _ or io.write_stdout returned _ }
@@ -198,7 +225,7 @@ fn main() -> u8 {
   // A refusal prints no part of either.
   claim if result == 2 { io.write_stdout never called }
 
-  options = cli.read<Options>("size-bands") catch e { return cli.report(e) }
+  options = cli.read<Options>("size-bands") catch e { return report_bad_options(e) }
   run(options) catch failure {
     return match failure {
       :no_design(message) => report_error(1, message)

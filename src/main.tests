@@ -405,13 +405,15 @@ test "a draw refuses a list without good names, which a report doesn't need" wit
   })
 }
 
-test "a seed is any text that isn't empty" with scenarios {
-  seed = each("-north", "--help", " ")
+test "a seed is any text that isn't empty and doesn't begin with two dashes" with scenarios {
+  seed = each("-north", "-h", "-", " ", " --a", "a--")
   with_tool(() => {
     drawn = run_command("island.csv --budget 4 --draw '{seed}'")
     expect drawn.stdout.starts_with("name,size,last_year,draw_band,")
     expect run_command("island.csv --budget 4 --draw ''")
       == refusal("--draw needs a seed that isn't empty")
+    expect run_command("island.csv --budget 4 --draw --") == refusal(forgotten_seed)
+    expect run_command("island.csv --budget 4 --draw=--2027") == refusal(forgotten_seed)
   })
 }
 
@@ -965,11 +967,10 @@ test "addresses on several lines, and ditto marks that a spreadsheet saved, are 
   })
 }
 
-const forgotten_seed = "--draw needs a seed after it, and a seed can't begin with two dashes"
-
 test "an option isn't taken for a forgotten seed" with scenarios {
   with_tool(() => {
-    expect run_on(eight, "--budget 4 --draw --fill-blanks") == refusal(forgotten_seed)
+    expect run_on(eight, "--budget 4 --draw --fill-blanks")
+      == refusal("--draw needs a seed after it, and a seed can't begin with two dashes")
   })
 }
 
