@@ -987,3 +987,61 @@ test "a forgotten seed is refused by name, whichever option comes next" with sce
     }
   })
 }
+
+const minimum_warning = "The old design stands, though it doesn't meet --min-sample. "
+  + "Every design that was found to meet it has more error.\n"
+
+test "a report says itself that a band is short of the minimum" with scenarios {
+  list = """
+    name,size,last_year
+    L1a,1,100
+    L1b,1,110
+    L1c,1,120
+    L2a,2,200
+    L2b,2,210
+    L2c,2,220
+    L3a,3,300
+    L3b,3,310
+    L3c,3,320
+    L4a,4,400
+    L4b,4,410
+    L4c,4,420
+    """
+
+  expected = """
+    Surveying 4 of 12 lodgings. Last year's total was 3,120.
+
+    Old design: equal bands, proportional samples
+    Band  Sizes    Lodgings  Sample
+       1  up to 1         3       1
+       2  2               3       1
+       3  3               3       1
+       4  4               3       1
+    Standard error: 48.99 (1.57% of the total)
+
+    New design: bands and samples chosen together
+    Band  Sizes    Lodgings  Sample
+       1  up to 1         3       1
+       2  2               3       1
+       3  3               3       1
+       4  4               3       1
+    Standard error: 48.99 (1.57% of the total)
+
+    The search found nothing better, so the old design stands.
+
+    """
+
+  with_tool(() => {
+    expect run_on(list, "--budget 4 --bands 4 --min-sample 2") == CommandResult {
+      stdout: expected + minimum_warning,
+      stderr: "size-bands: {minimum_warning}",
+    }
+
+    sixty = csv_of(List.filled_by(60, at => lodgings.Lodging {
+      size: at + 1,
+      figure: F64(200 * (at + 1)),
+    }))
+
+    expect run_on(sixty, "--budget 7 --min-sample 2").stdout.ends_with(minimum_warning)
+  })
+}
