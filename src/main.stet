@@ -116,6 +116,19 @@ claim before io.write_stdout(_) {
   }
 }
 
+// A report may be saved and read by itself, so its own last line has that warning too.
+claim before io.write_stdout(output) {
+  any cli.read<Options>(_, _, _, _, _) returned options {
+    any Comparison.of(_, _) returned designs {
+      (every band in designs.new_design.bands {
+        band.sample >= min(options.min_sample, band.members)
+      })
+        or options.draw is not none
+        or output.ends_with("{report.missed_minimum}\n")
+    }
+  }
+}
+
 // Also returns whether the figures' points may mark thousands, which no design depends on.
 fn read_survey(bytes: [u8], options: Options) -> (Survey, Bool) {
   // A spreadsheet may save names in another encoding. That does no harm, as only numbers are read.
