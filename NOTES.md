@@ -1,25 +1,19 @@
 # Notes
 
-## Open questions
-- **What if the old design misses `--min-sample`, but has less error than every design that meets
-  it?** Then the new design can't both meet the minimum and be no worse than the old one. SPEC.md
-  promises the second (rule 5), and the ticket doesn't withdraw it. So the old design stands, a draw
-  follows it, and a warning on standard error says that it misses the minimum. If the minimum
-  matters more, rule 5 and SPEC.md have to change.
-
 ## Rules that must always hold
 1. Every lodging is in exactly one band.
 2. Lodgings of equal size are in the same band.
 3. The sample counts add up exactly to the budget.
 4. No band is asked for more lodgings than it has, and no band goes unsurveyed.
-5. The new design's error is never worse than the old design's.
+5. The new design's calculated error is never worse than the old design's, to its last digit.
 6. Each error that's printed is the Python module's, for the design that it's printed with.
 7. A draw lists every lodging exactly once, in its band of the new design. It marks `survey` on
    exactly that band's sample, so on exactly the budget.
 8. The same rows, seed and options give the same draw, in any order of rows.
 9. A refusal exits with 2, and prints nothing on standard output.
 10. Every band of the new design meets the minimum: its sample is at least `--min-sample`, or all of
-    its lodgings. The one exception is where that would break rule 5, and then there's a warning.
+    its lodgings. The one exception is where that would break rule 5. Then there's a warning,
+    and a report has it too.
 11. Unless the search stopped early, no design that meets the minimum has less error than the new
     design.
 12. The old design and its error are the same whatever the minimum is.
@@ -32,7 +26,8 @@ Rules 1 to 4 hold for both designs.
 - python/hotel_survey.py is the real old module, so its formula, cuts and rounding stay.
 - Any gain replaces the old design, even one from rounding. The report then says "0.00% lower".
 - An old design that misses the minimum doesn't win a tie. The report then says "0.00% lower" too,
-  even if both errors are 0.
+  even if both errors are 0. But it's only a tie if the calculated errors agree to the last digit,
+  so rounding can keep the old design, with its warning, over one that's equally good.
 - The search stops after a fixed amount of work and not a fixed time, so the same list always gives
   the same design, in any order and on any machine. The printed total doesn't depend on the order
   either.

@@ -88,7 +88,7 @@ claim before io.write_stdout(output) {
       is_requested(request, options)
         and if options.draw is none {
           any lodgings.parse(_, _, _) returned listing {
-            warnings = warning.all_for(request, listing.may_mark_thousands)
+            warnings = warning.all_for(request, listing.may_mark_thousands, designs.new_design)
             output == report.text(request, designs, warnings).bytes
           }
         } else {
@@ -111,7 +111,7 @@ claim before io.write_stdout(_) {
     any Comparison.of(_, _) returned designs {
       (every band in designs.new_design.bands {
         band.sample >= min(options.min_sample, band.members)
-      }) or io.print_error("size-bands: {report.missed_minimum}") called
+      }) or io.print_error("size-bands: {Warning.missed_minimum.message()}") called
     }
   }
 }
@@ -124,7 +124,7 @@ claim before io.write_stdout(output) {
         band.sample >= min(options.min_sample, band.members)
       })
         or options.draw is not none
-        or output.ends_with("{report.missed_minimum}\n")
+        or output.ends_with("{Warning.missed_minimum.message()}\n")
     }
   }
 }
@@ -148,21 +148,17 @@ fn read_survey(bytes: [u8], options: Options) -> (Survey, Bool) {
 }
 
 fn compare(request: Survey) -> Comparison {
-  designs = Comparison.of(request) catch e {
+  Comparison.of(request) catch e {
     fail Failure.no_design(match e {
       glue.LibraryError(error) => "the Python module failed: {error.message}"
       design.BrokenRule(_) => "a design broke the survey's rules, so none is shown"
     })
   }
-
-  if not designs.new_design.meets_minimum(request.min_sample) {
-    io.print_error("size-bands: {report.missed_minimum}")
-  }
-
-  designs
 }
 
 fn print_warnings(warnings: [Warning]) {
+  claim every warning in warnings { io.print_error("size-bands: {warning.message()}") called }
+
   for warning in warnings { io.print_error("size-bands: {warning.message()}") }
 }
 
@@ -203,12 +199,12 @@ fn run(options: Options) {
     }
 
     designs = compare(request)
-    print_warnings(warning.all_for(request, may_mark_thousands))
+    print_warnings(warning.all_for(request, may_mark_thousands, designs.new_design))
     proof draw.design_can_be_drawn(roster.entries, designs.new_design.bands, request)
     print_draw(roster, designs, seed)
   } else {
     designs = compare(request)
-    warnings = warning.all_for(request, may_mark_thousands)
+    warnings = warning.all_for(request, may_mark_thousands, designs.new_design)
     print_warnings(warnings)
     write_output(report.text(request, designs, warnings))
   }

@@ -2,7 +2,7 @@
 import random
 import server/scenarios { CommandResult, run_command, start_command, write_file }
 import ./legacy { Legacy, Quota }
-import ./printed
+import ./printed { minimum_warning }
 import ./samples { SmallCase, survey_of, with_minimum }
 
 const island = """
@@ -700,13 +700,13 @@ test "the help describes the minimum" with scenarios {
 // Only one band could meet the minimum, and it would mix the guesthouses with the resorts.
 test "an old design that beats all that meet the minimum stands, with a warning" with scenarios {
   list = "name,size,last_year\nA,2,100\nB,3,110\nC,4,120\nD,200,9000\nE,210,9010\nF,220,9020\n"
-  warning = "size-bands: The old design stands, though it doesn't meet --min-sample. "
-    + "Every design that was found to meet it has more error.\n"
-  draw_option = each("", "--draw 2027")
+  (draw_option, last_line) = each(("", minimum_warning), ("--draw 2027", ""))
   with_tool(() => {
     expect run_on(list, "--budget 2").stdout.ends_with("so the old design stands.\n")
-    expect run_on(list, "--budget 2 --min-sample 2 {draw_option}")
-      == CommandResult { stdout: run_on(list, "--budget 2 {draw_option}").stdout, stderr: warning }
+    expect run_on(list, "--budget 2 --min-sample 2 {draw_option}") == CommandResult {
+      stdout: run_on(list, "--budget 2 {draw_option}").stdout + last_line,
+      stderr: "size-bands: {minimum_warning}",
+    }
   })
 }
 
@@ -988,9 +988,6 @@ test "a forgotten seed is refused by name, whichever option comes next" with sce
   })
 }
 
-const minimum_warning = "The old design stands, though it doesn't meet --min-sample. "
-  + "Every design that was found to meet it has more error.\n"
-
 test "a report says itself that a band is short of the minimum" with scenarios {
   list = """
     name,size,last_year
@@ -1043,5 +1040,31 @@ test "a report says itself that a band is short of the minimum" with scenarios {
     }))
 
     expect run_on(sixty, "--budget 7 --min-sample 2").stdout.ends_with(minimum_warning)
+  })
+}
+
+test "all three warnings come in order, and change nothing else" with scenarios {
+  rows: List<Text> = [
+    "A,2,1.100", "B,3,1.110", "C,4,1.120", "D,90,9.000", "E,91,9.010", "F,190,9.020",
+  ]
+  list = "name,size,last_year\n" + each(rows, rows.reversed()).join("\n")
+  warnings = points_warning + totals_warning("190") + minimum_warning
+  stderr = printed.as_stderr(warnings)
+  with_tool(() => {
+    // These are the same figures, and the old design stands at either minimum.
+    plain =
+      run_on(list.replace("1.100", "1.1"), "--budget 2").stdout.trim_suffix(totals_warning("190"))
+    expect plain.ends_with("so the old design stands.\n")
+    expect run_on(list, "--budget 2 --min-sample 2")
+      == CommandResult { stdout: plain + warnings, stderr }
+    expect run_on(list, "--budget 2 --min-sample 2 --draw 2027")
+      == CommandResult { stdout: printed.draw_for(plain, list, "2027"), stderr }
+  })
+}
+
+test "a list that's refused gets no warnings" with scenarios {
+  with_tool(() => {
+    expect run_on("{eight_with_points}\nAlba,1106,292.060", "--budget 4 --draw 2027")
+      == refusal(`line 2 and line 10 both have the name "Alba"`)
   })
 }

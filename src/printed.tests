@@ -63,6 +63,9 @@ fn checked_error(section: Str, survey: Survey) -> F64 {
   error
 }
 
+pub const minimum_warning = "The old design stands, though it doesn't meet --min-sample. "
+  + "Every design that was found to meet it has more error.\n"
+
 // The line that warns of a row of totals, or nothing if these sizes don't call for it.
 pub fn totals_warning(sizes: [Int]) -> Text {
   for at, size in sizes {
@@ -82,11 +85,8 @@ pub fn as_stderr(warnings: Str) -> Text {
 
 // The list mustn't have figures such as 1.200, which a survey doesn't show.
 pub fn expect_report(report: Str, stderr: Str, survey: Survey) {
-  warnings = totals_warning(survey.sizes())
-  expect report.ends_with(warnings) and stderr.ends_with(as_stderr(warnings))
-  warning = stderr.trim_suffix(as_stderr(warnings))
-  [heading, old_design, new_design, verdict] =
-    report.trim_suffix(warnings).split_text("\n\n").list() else panic("a report has four parts")
+  [heading, old_design, new_design, ending] =
+    report.split_text("\n\n").list() else panic("a report has four parts")
 
   expect heading.starts_with("Surveying {survey.budget} of {survey.lodgings.size} lodging")
   expect_amount(heading, "total was ", survey.lodgings.sum(lodging => F64(lodging.figure)))
@@ -96,15 +96,18 @@ pub fn expect_report(report: Str, stderr: Str, survey: Survey) {
   new_error = checked_error(new_design, survey)
   least = model.least_error(survey)
   old_stands = new_design.lines()[1..] == old_design.lines()[1..]
+  var warnings = totals_warning(survey.sizes())
   if meets_minimum(new_design, survey.min_sample) {
     expect (new_error - least).abs() <= 1e-9 * least
     expect new_error <= old_error * (1.0 + 1e-9)
-    expect warning == ""
   } else {
     // Rounding may settle a tie either way, unless neither design has any error.
     expect old_stands and old_error < least * (1.0 + 1e-9)
-    expect warning.contains("doesn't meet --min-sample")
+    warnings.add(minimum_warning)
   }
+
+  expect ending.ends_with(warnings) and stderr == as_stderr(warnings)
+  verdict = ending.trim_suffix(warnings)
 
   if old_stands {
     expect verdict == "The search found nothing better, so the old design stands.\n"

@@ -9,10 +9,9 @@ import ./warning { Warning }
 pub const stopped_early =
   "Too many designs were nearly tied to try them all, so a better one may exist."
 
-pub const missed_minimum = "The old design stands, though it doesn't meet --min-sample. "
-  + "Every design that was found to meet it has more error."
-
 pub fn text(survey: Survey, designs: Comparison, warnings: [Warning]) -> Text {
+  claim if warnings.last() is some(warning) { result.ends_with("{warning.message()}\n") }
+
   total = lodgings.total(survey.lodgings.map(lodging => lodging.figure))
   old_design = section("Old design: equal bands, proportional samples", designs.old_design, total)
   new_design = section("New design: bands and samples chosen together", designs.new_design, total)

@@ -1,9 +1,10 @@
 // What the user should check before relying on a report or a draw. Warnings are worked out once the
 // designs have been chosen, and change nothing in them.
+import ./design { Design }
 import ./lodgings { Lodging }
 import ./survey { Survey }
 
-pub type Warning = thousands_points | row_of_totals(Size)
+pub type Warning = thousands_points | row_of_totals(Size) | missed_minimum
 
 pub fn Warning.message(self) -> Text {
   match self {
@@ -11,14 +12,17 @@ pub fn Warning.message(self) -> Text {
       "Figures such as 1.200 were read as decimals. If the points mark thousands, take them out."
     :row_of_totals(size) => "The row of size {size.with_commas()} may be a row of totals, "
       + "as the other sizes add up to that."
+    :missed_minimum => "The old design stands, though it doesn't meet --min-sample. "
+      + "Every design that was found to meet it has more error."
   }
 }
 
 // Returns the warnings in the order that they're printed.
-pub fn all_for(survey: Survey, may_mark_thousands: Bool) -> List<Warning> {
+pub fn all_for(survey: Survey, may_mark_thousands: Bool, new_design: Design) -> List<Warning> {
   var warnings = List<Warning>()
   if may_mark_thousands { warnings.push(:thousands_points) }
   if size_of_totals(survey.lodgings) is some(size) { warnings.push(:row_of_totals(size)) }
+  if not new_design.meets_minimum(survey.min_sample) { warnings.push(:missed_minimum) }
   warnings
 }
 
