@@ -145,6 +145,13 @@ fn may_mark_thousands(rows: [Row]) -> Bool {
   rows.any(row => row.spelling is :grouped) and rows.all(row => row.spelling is not :other)
 }
 
+// That depends on how the figures are written, and not on their order or their lines.
+pub proof fn order_is_ignored(one: [Row], other: [Row]) {
+  require is_permutation(one.map(row => row.spelling), other.map(row => row.spelling))
+
+  claim may_mark_thousands(one) == may_mark_thousands(other)
+}
+
 // Each row is one lodging, with its own size, and with its own figure unless that was blank.
 spec fn keeps_rows(lodgings: [Lodging], rows: [Row]) -> Bool {
   lodgings.size == rows.size and every at, row in rows {

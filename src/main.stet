@@ -105,6 +105,17 @@ claim before draw.picks(_, _, _) {
   }
 }
 
+// Every warning for the list and the new design has gone to standard error by then.
+claim before io.write_stdout(_) {
+  any lodgings.parse(_, _, _) returned listing {
+    any Comparison.of(request, _) returned designs {
+      every found in warning.all_for(request, listing.may_mark_thousands, designs.new_design) {
+        io.print_error("size-bands: {found.message()}") called
+      }
+    }
+  }
+}
+
 // Nobody gets a band that's short of their minimum without being warned.
 claim before io.write_stdout(_) {
   any cli.read<Options>(_, _, _, _, _) returned options {
