@@ -48,3 +48,4 @@ Rules 1 to 4 hold for both designs.
   the name, and even if an option names that column. It also leaves out empty lines.
 - If a draw's first heading itself begins with a byte order mark, and the list didn't, that heading
   is quoted, so that a reader doesn't drop the mark.
+- A run that's refused gives its reason, and no warnings.
