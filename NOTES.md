@@ -1,36 +1,32 @@
 # Notes
 
 ## Rules that must always hold
-1. Every lodging is in exactly one band.
-2. Lodgings of equal size are in the same band.
-3. The sample counts add up exactly to the budget.
-4. No band is asked for more lodgings than it has, and no band goes unsurveyed.
-5. The new design's calculated error is never worse than the old design's, to its last digit.
-6. Each error that's printed is the Python module's, for the design that it's printed with.
+1. In both designs, every lodging is in exactly one band, and lodgings of equal size are in the same
+   band.
+2. In both designs, the sample counts add up exactly to the budget. No band is asked for more
+   lodgings than it has, and no band goes unsurveyed.
+3. python/hotel_survey.py is the real old module, so its formula, cuts and rounding stay. The old
+   design is its choice, whatever the minimum is, and each printed error is its answer for that
+   design.
+4. The new design's calculated error is never worse than the old design's, to its last digit. The
+   search's design replaces the old one if it has less error, or if they tie and the old one misses
+   the minimum. Otherwise the old one stands. The last digit decides, so rounding can settle a choice
+   between equally good designs. A replacement that gains nothing, or only by rounding, is reported
+   as "0.00% lower", even if both errors are 0.
+5. Every band of the new design meets the minimum: its sample is at least `--min-sample`, or all of
+   its lodgings. The one exception is an old design that stands by rule 4. Then there's a warning,
+   and a report has it too.
+6. Unless the search stopped early, no design that meets the minimum has less error than the new
+   design.
 7. A draw lists every lodging exactly once, in its band of the new design. It marks `survey` on
    exactly that band's sample, so on exactly the budget.
-8. The same rows, seed and options give the same draw, in any order of rows.
-9. A refusal exits with 2, and prints nothing on standard output.
-10. Every band of the new design meets the minimum: its sample is at least `--min-sample`, or all of
-    its lodgings. The one exception is where that would break rule 5. Then there's a warning,
-    and a report has it too.
-11. Unless the search stopped early, no design that meets the minimum has less error than the new
-    design.
-12. The old design and its error are the same whatever the minimum is.
-13. A minimum of 1 gives the same report and draw as no `--min-sample`.
-14. A warning changes no design, error or draw, and doesn't depend on the order of the rows.
-
-Rules 1 to 4 hold for both designs.
+8. The same rows, options and seed give the same designs, totals, warnings and draw, in any order of
+   rows and on any machine. So the search stops after a fixed amount of work, and not a fixed time.
+9. A warning changes no design, error or draw.
+10. A refusal exits with 2 and gives its reason. It prints no warnings, and nothing on standard
+    output.
 
 ## Other rules
-- python/hotel_survey.py is the real old module, so its formula, cuts and rounding stay.
-- Any gain replaces the old design, even one from rounding. The report then says "0.00% lower".
-- An old design that misses the minimum doesn't win a tie. The report then says "0.00% lower" too,
-  even if both errors are 0. But it's only a tie if the calculated errors agree to the last digit,
-  so rounding can keep the old design, with its warning, over one that's equally good.
-- The search stops after a fixed amount of work and not a fixed time, so the same list always gives
-  the same design, in any order and on any machine. The printed total doesn't depend on the order
-  either.
 - A cut of the old design that falls among equal sizes moves to the nearer end of them, or to the
   upper end if both are as near.
 - The old design's counts are as near to proportional as whole counts of at least 1 can be. In a
@@ -48,4 +44,3 @@ Rules 1 to 4 hold for both designs.
   the name, and even if an option names that column. It also leaves out empty lines.
 - If a draw's first heading itself begins with a byte order mark, and the list didn't, that heading
   is quoted, so that a reader doesn't drop the mark.
-- A run that's refused gives its reason, and no warnings.
