@@ -1,11 +1,12 @@
 // These tests run the real main on a simulated machine.
 import random
-import server/scenarios { CommandResult, run_command, start_command, write_file }
+import server/scenarios { CommandResult, run_command, start_command }
+import ./command/tool { run_on, with_list }
 import ./legacy { Legacy, Quota }
 import ./printed { minimum_warning }
 import ./samples { SmallCase, survey_of, with_minimum }
 
-const island = """
+const guesthouses_and_resorts = """
   name,size,last_year
   Anchor,2,100
   Breeze,2,120
@@ -28,19 +29,6 @@ const with_new_lodgings = """
   New Hotel,50,\u{20}
   Coral Guesthouse,5,1000
   """
-
-fn with_tool(scene: fn()) {
-  files = [
-    ("island.csv", island),
-    ("new.csv", with_new_lodgings),
-    ("empty.csv", "size,last_year\n"),
-    ("blank.csv", "size,last_year\n3,90\n5,\n"),
-    ("ragged.csv", "size,last_year\n3,90\n5\n"),
-    ("beds.csv", "beds,nights\n3,90\n5.5,70\n"),
-  ]
-
-  scenarios.run(main, autostart: false, files: files.map(x => (x.0, x.1.bytes)), scene)
-}
 
 fn refusal(message: Str) -> CommandResult {
   CommandResult { exit_code: 2, stderr: "size-bands: {message}\n" }
@@ -66,9 +54,8 @@ test "both designs are printed with their errors" with scenarios {
 
     """
 
-  with_tool(() => {
-    expect run_command("island.csv --budget 4 --bands 2") == CommandResult { stdout: expected }
-  })
+  expect run_on(guesthouses_and_resorts, "--budget 4 --bands 2")
+    == CommandResult { stdout: expected }
 }
 
 test "takings in millions give the same designs, with errors in millions" with scenarios {
@@ -84,26 +71,21 @@ test "takings in millions give the same designs, with errors in millions" with s
     450,0.061
     """
 
-  with_tool(() => {
-    write_file("millions.csv", millions)
-    expected = run_command("island.csv --budget 4 --bands 2").stdout
-      .replace("82,820", "0.08282")
-      .replace("56,979", "0.05698")
-      .replace("719.4", "0.0007194")
-    expect run_command("millions.csv --budget 4 --bands 2 --figure-column takings")
-      == CommandResult { stdout: expected }
-  })
+  expected = run_on(guesthouses_and_resorts, "--budget 4 --bands 2").stdout
+    .replace("82,820", "0.08282")
+    .replace("56,979", "0.05698")
+    .replace("719.4", "0.0007194")
+  expect run_on(millions, "--budget 4 --bands 2 --figure-column takings")
+    == CommandResult { stdout: expected }
 }
 
 // Added up in the second order, these come to just under 1,000.5.
 test "the order of the list doesn't change how the total is rounded" with scenarios {
-  with_tool(() => {
-    write_file("one.csv", "size,last_year\n1,0.01\n2,0.06\n3,1000.43\n")
-    write_file("other.csv", "size,last_year\n3,1000.43\n2,0.06\n1,0.01\n")
-    report = run_command("one.csv --budget 2")
-    expect report.stdout.starts_with("Surveying 2 of 3 lodgings. Last year's total was 1,001.\n")
-    expect run_command("other.csv --budget 2") == report
-  })
+  one = "size,last_year\n1,0.01\n2,0.06\n3,1000.43\n"
+  other = "size,last_year\n3,1000.43\n2,0.06\n1,0.01\n"
+  report = run_on(one, "--budget 2")
+  expect report.stdout.starts_with("Surveying 2 of 3 lodgings. Last year's total was 1,001.\n")
+  expect run_on(other, "--budget 2") == report
 }
 
 fn csv_of(listed: [lodgings.Lodging]) -> Text {
@@ -113,101 +95,85 @@ fn csv_of(listed: [lodgings.Lodging]) -> Text {
 test "any report is true of its list, and the same in reverse" (case: SmallCase) with scenarios {
   request = case.survey()
   options = "--budget {request.budget} --bands {request.max_bands}"
-  with_tool(() => {
-    write_file("list.csv", csv_of(request.lodgings))
-    write_file("reversed.csv", csv_of(request.lodgings.reversed()))
-    outcome = run_command("list.csv {options}")
-    expect outcome.exit_code == 0
-    expect outcome.stderr == printed.as_stderr(printed.totals_warning(request.sizes()))
-    printed.expect_report(outcome.stdout, outcome.stderr, request)
-    expect run_command("reversed.csv {options}") == outcome
-  })
+  list = csv_of(request.lodgings)
+  reversed = csv_of(request.lodgings.reversed())
+  outcome = run_on(list, options)
+  expect outcome.exit_code == 0
+  expect outcome.stderr == printed.as_stderr(printed.totals_warning(request.sizes()))
+  printed.expect_report(outcome.stdout, outcome.stderr, request)
+  expect run_on(reversed, options) == outcome
 }
 
 test "there are four bands unless another number is asked for" with scenarios {
-  with_tool(() => {
-    expect run_command("island.csv --budget 5") == run_command("island.csv --budget 5 --bands 4")
-  })
+  expect run_on(guesthouses_and_resorts, "--budget 5")
+    == run_on(guesthouses_and_resorts, "--budget 5 --bands 4")
 }
 
 test "if everyone is surveyed, there's no error and nothing to improve" with scenarios {
-  with_tool(() => {
-    expect run_command("island.csv --budget 8").stdout.ends_with(
-      "Standard error: 0 (0.00% of the total)\n\n"
-        + "The search found nothing better, so the old design stands.\n"
-    )
-  })
+  expect run_on(guesthouses_and_resorts, "--budget 8").stdout.ends_with(
+    "Standard error: 0 (0.00% of the total)\n\n"
+      + "The search found nothing better, so the old design stands.\n"
+  )
 }
 
 test "a budget below the number of bands gives fewer bands" with scenarios {
-  with_tool(() => {
-    expect run_command("island.csv --budget 2 --bands 9223372036854775807")
-      == run_command("island.csv --budget 2 --bands 2")
-  })
+  expect run_on(guesthouses_and_resorts, "--budget 2 --bands 9223372036854775807")
+    == run_on(guesthouses_and_resorts, "--budget 2 --bands 2")
 }
 
 test "a name in Latin-1 doesn't spoil the list" with scenarios {
-  with_tool(() => {
-    write_file("latin.csv", concat([island, "\nCaf", [0xe9], ",3,180\n"]))
-    expect run_command("latin.csv --budget 4").stdout.starts_with("Surveying 4 of 9 lodgings.")
-  })
+  latin = concat([guesthouses_and_resorts, "\nCaf", [0xe9], ",3,180\n"])
+  expect run_on(latin, "--budget 4").stdout.starts_with("Surveying 4 of 9 lodgings.")
 }
 
 test "columns that aren't read can share a name" with scenarios {
   // The second pair are different Greek words in Windows-1253, but alike once they're made UTF-8.
   headings =
     each(concat(["note,note"]), concat([[0xcd, 0xe7, 0xf3, 0xdf, ',', 0xd0, 0xfc, 0xeb, 0xe7]]))
-  with_tool(() => {
-    write_file("notes.csv", concat(["size,last_year,", headings, "\n1,10,a,b\n2,30,c,d\n"]))
-    write_file("plain.csv", "size,last_year\n1,10\n2,30\n")
-    expect run_command("notes.csv --budget 1")
-      == CommandResult { stdout: run_command("plain.csv --budget 1").stdout }
-  })
+  notes = concat(["size,last_year,", headings, "\n1,10,a,b\n2,30,c,d\n"])
+  plain = "size,last_year\n1,10\n2,30\n"
+  expect run_on(notes, "--budget 1") == CommandResult { stdout: run_on(plain, "--budget 1").stdout }
 }
 
 test "a list that can't be used is refused, with the reason" with scenarios {
-  with_tool(() => {
+  with_list("", () => {
     expect run_command("x --budget 1") == refusal(`"x": no such file or folder`)
-    expect run_command("beds.csv --budget 1") == refusal(`there's no column named "size"`)
-    expect run_command("beds.csv --budget 1 --size-column beds --figure-column nights")
-      == refusal(`line 3: the size "5.5" isn't a whole number from 0 to 2^56`)
-    expect run_command("blank.csv --budget 1") == refusal(
-      `line 3: the figure "" isn't a number from 0 to 10^15. `
-        + "To fill it in from the size, use --fill-blanks"
-    )
-    expect run_command("ragged.csv --budget 1")
-      == refusal("line 3: a row has a different number of cells than the header")
   })
+
+  beds = "beds,nights\n3,90\n5.5,70\n"
+  expect run_on(beds, "--budget 1") == refusal(`there's no column named "size"`)
+  expect run_on(beds, "--budget 1 --size-column beds --figure-column nights")
+    == refusal(`line 3: the size "5.5" isn't a whole number from 0 to 2^56`)
+  expect run_on("size,last_year\n3,90\n5,\n", "--budget 1") == refusal(
+    `line 3: the figure "" isn't a number from 0 to 10^15. `
+      + "To fill it in from the size, use --fill-blanks"
+  )
+  expect run_on("size,last_year\n3,90\n5\n", "--budget 1")
+    == refusal("line 3: a row has a different number of cells than the header")
 }
 
 test "a list with two columns of figures is refused, however they're spaced" with scenarios {
   space = each(" ", "")
-  with_tool(() => {
-    write_file("twice.csv", "last_year,size,{space}last_year\n10,1,500\n30,2,700\n")
-    expect run_command("twice.csv --budget 1")
-      == refusal(`there's more than one column named "last_year"`)
-  })
+  twice = "last_year,size,{space}last_year\n10,1,500\n30,2,700\n"
+  expect run_on(twice, "--budget 1") == refusal(`there's more than one column named "last_year"`)
 }
 
 test "a budget that can't be spent is refused" with scenarios {
-  with_tool(() => {
-    expect run_command("island.csv --budget 9")
-      == refusal("the budget is 9, but the list has 8 lodgings")
-    expect run_command("empty.csv --budget 1")
-      == refusal("the budget is 1, but the list has 0 lodgings")
-    expect run_command("island.csv --budget 0").exit_code == 2
-    expect run_command("island.csv --budget 4 --bands 0").exit_code == 2
-    expect run_command("island.csv").exit_code == 2
-  })
+  expect run_on(guesthouses_and_resorts, "--budget 9")
+    == refusal("the budget is 9, but the list has 8 lodgings")
+  expect run_on("size,last_year\n", "--budget 1")
+    == refusal("the budget is 1, but the list has 0 lodgings")
+  expect run_on(guesthouses_and_resorts, "--budget 0").exit_code == 2
+  expect run_on(guesthouses_and_resorts, "--budget 4 --bands 0").exit_code == 2
+  expect run_on(guesthouses_and_resorts, "").exit_code == 2
 }
 
 test "nothing is printed if a design breaks a rule" with scenarios {
   // This leaves out the largest resort.
   Legacy.equal_design.answer_next([Quota { largest: 200, sample: 4 }])
   message = "size-bands: a design broke the survey's rules, so none is shown\n"
-  with_tool(() => {
-    expect run_command("island.csv --budget 4") == CommandResult { exit_code: 1, stderr: message }
-  })
+  expect run_on(guesthouses_and_resorts, "--budget 4")
+    == CommandResult { exit_code: 1, stderr: message }
 }
 
 test "nothing is printed if the Python module fails" with scenarios {
@@ -215,18 +181,17 @@ test "nothing is printed if the Python module fails" with scenarios {
   if each(false, true) { Legacy.standard_error.answer_next(5.0) }
   Legacy.standard_error.answer_next(glue.LibraryError { message: "division by zero" })
   message = "size-bands: the Python module failed: division by zero\n"
-  with_tool(() => {
-    expect run_command("island.csv --budget 4") == CommandResult { exit_code: 1, stderr: message }
-  })
+  expect run_on(guesthouses_and_resorts, "--budget 4")
+    == CommandResult { exit_code: 1, stderr: message }
 }
 
 test "a report or a draw that can't be written is a failure" with scenarios {
   draw_option = each("", "--draw 2027")
-  with_tool(() => {
-    tool = start_command("island.csv --budget 4 {draw_option}", has_piped_output: true)
-    tool.close_output()
-    expect tool.wait_for_exit(1s) == 3
-    expect tool.stderr().starts_with("size-bands: the output is incomplete: ")
+  with_list(guesthouses_and_resorts, () => {
+    process = start_command("list.csv --budget 4 {draw_option}", has_piped_output: true)
+    process.close_output()
+    expect process.wait_for_exit(1s) == 3
+    expect process.stderr().starts_with("size-bands: the output is incomplete: ")
   })
 }
 
@@ -253,32 +218,26 @@ test "blanks are filled in on request, and both designs use them" with scenarios
 
     """
 
-  with_tool(() => {
-    expect run_command("new.csv --budget 4 --bands 3 --fill-blanks")
-      == CommandResult { stdout: expected }
-  })
+  expect run_on(with_new_lodgings, "--budget 4 --bands 3 --fill-blanks")
+    == CommandResult { stdout: expected }
 }
 
 test "the report counts the blanks that were filled, if there were any" with scenarios {
-  with_tool(() => {
-    expect run_command("blank.csv --budget 1 --fill-blanks").stdout.lines()[1]
-      == "Filled in 1 blank figure from sizes, which makes the total 240.0."
-    expect run_command("island.csv --budget 4 --fill-blanks")
-      == run_command("island.csv --budget 4")
-  })
+  expect run_on("size,last_year\n3,90\n5,\n", "--budget 1 --fill-blanks").stdout.lines()[1]
+    == "Filled in 1 blank figure from sizes, which makes the total 240.0."
+  expect run_on(guesthouses_and_resorts, "--budget 4 --fill-blanks")
+    == run_on(guesthouses_and_resorts, "--budget 4")
 }
 
 test "a blank that can't be filled is refused, with its line" with scenarios {
-  with_tool(() => {
-    write_file("camp.csv", "name,size,last_year\nCamp,0,300\nNew Inn,12,\nNew Hotel,30,\n")
-    expect run_command("camp.csv --budget 2 --fill-blanks") == refusal(
-      "line 3: the blank can't be filled in, as no lodging has both a figure and a size above 0"
-    )
+  camp = "name,size,last_year\nCamp,0,300\nNew Inn,12,\nNew Hotel,30,\n"
+  expect run_on(camp, "--budget 2 --fill-blanks") == refusal(
+    "line 3: the blank can't be filled in, as no lodging has both a figure and a size above 0"
+  )
 
-    write_file("huge.csv", "size,last_year\n1,1e15\n2,\n")
-    expect run_command("huge.csv --budget 2 --fill-blanks")
-      == refusal("line 3: the blank would be filled in with more than 10^15")
-  })
+  huge = "size,last_year\n1,1e15\n2,\n"
+  expect run_on(huge, "--budget 2 --fill-blanks")
+    == refusal("line 3: the blank would be filled in with more than 10^15")
 }
 
 const ten_drawn = """
@@ -311,11 +270,7 @@ test "a draw prints the list by band and rank" with scenarios {
     Pelican Lodge,8,1900
     """
 
-  with_tool(() => {
-    write_file("list.csv", list)
-    expect run_command("list.csv --budget 5 --bands 2 --draw 2027")
-      == CommandResult { stdout: ten_drawn }
-  })
+  expect run_on(list, "--budget 5 --bands 2 --draw 2027") == CommandResult { stdout: ten_drawn }
 }
 
 test "neither the rows' order nor an earlier draw's columns change a draw" with scenarios {
@@ -333,11 +288,8 @@ test "neither the rows' order nor an earlier draw's columns change a draw" with 
     survey,Reef Inn,12,2400,9
     """
 
-  with_tool(() => {
-    write_file("list.csv", each(list, ten_drawn))
-    expect run_command("list.csv --budget 5 --bands 2 --draw 2027")
-      == CommandResult { stdout: ten_drawn }
-  })
+  expect run_on(each(list, ten_drawn), "--budget 5 --bands 2 --draw 2027")
+    == CommandResult { stdout: ten_drawn }
 }
 
 test "a draw keeps a spreadsheet's cells, and takes its names from any column" with scenarios {
@@ -357,11 +309,8 @@ test "a draw keeps a spreadsheet's cells, and takes its names from any column" w
     + "C3,90,Dune Hotel,20000,+351 21,2,2,survey,1.000000\n"
 
   columns = "--size-column beds --figure-column nights --id-column code"
-  with_tool(() => {
-    write_file("list.csv", list)
-    expect run_command("list.csv --budget 3 --bands 2 {columns} --draw 'año 2027'")
-      == CommandResult { stdout: expected }
-  })
+  expect run_on(list, "--budget 3 --bands 2 {columns} --draw 'año 2027'")
+    == CommandResult { stdout: expected }
 }
 
 test "a draw includes new lodgings if they're filled in, and leaves them blank" with scenarios {
@@ -378,14 +327,12 @@ test "a draw includes new lodgings if they're filled in, and leaves them blank" 
 
     """
 
-  with_tool(() => {
-    expect run_command("new.csv --budget 4 --bands 3 --fill-blanks --draw spring")
-      == CommandResult { stdout: expected }
-    expect run_command("new.csv --budget 4 --bands 3 --draw spring") == refusal(
-      `line 5: the figure "" isn't a number from 0 to 10^15. `
-        + "To fill it in from the size, use --fill-blanks"
-    )
-  })
+  expect run_on(with_new_lodgings, "--budget 4 --bands 3 --fill-blanks --draw spring")
+    == CommandResult { stdout: expected }
+  expect run_on(with_new_lodgings, "--budget 4 --bands 3 --draw spring") == refusal(
+    `line 5: the figure "" isn't a number from 0 to 10^15. `
+      + "To fill it in from the size, use --fill-blanks"
+  )
 }
 
 test "a draw refuses a list without good names, which a report doesn't need" with scenarios {
@@ -398,23 +345,18 @@ test "a draw refuses a list without good names, which a report doesn't need" wit
     ("size,last_year\n4,700\n12,2400\n", `there's no column named "name"`),
   )
 
-  with_tool(() => {
-    write_file("list.csv", list)
-    expect run_command("list.csv --budget 2 --draw 2027") == refusal(message)
-    expect run_command("list.csv --budget 2 --id-column name").exit_code == 0
-  })
+  expect run_on(list, "--budget 2 --draw 2027") == refusal(message)
+  expect run_on(list, "--budget 2 --id-column name").exit_code == 0
 }
 
 test "a seed is any text that isn't empty and doesn't begin with two dashes" with scenarios {
   seed = each("-north", "-h", "-", " ", " --a", "a--")
-  with_tool(() => {
-    drawn = run_command("island.csv --budget 4 --draw '{seed}'")
-    expect drawn.stdout.starts_with("name,size,last_year,draw_band,")
-    expect run_command("island.csv --budget 4 --draw ''")
-      == refusal("--draw needs a seed that isn't empty")
-    expect run_command("island.csv --budget 4 --draw --") == refusal(forgotten_seed)
-    expect run_command("island.csv --budget 4 --draw=--2027") == refusal(forgotten_seed)
-  })
+  drawn = run_on(guesthouses_and_resorts, "--budget 4 --draw '{seed}'")
+  expect drawn.stdout.starts_with("name,size,last_year,draw_band,")
+  expect run_on(guesthouses_and_resorts, "--budget 4 --draw ''")
+    == refusal("--draw needs a seed that isn't empty")
+  expect run_on(guesthouses_and_resorts, "--budget 4 --draw --") == refusal(forgotten_seed)
+  expect run_on(guesthouses_and_resorts, "--budget 4 --draw=--2027") == refusal(forgotten_seed)
 }
 
 // A search that runs out of steps takes main half a minute, so this gives it none.
@@ -451,16 +393,12 @@ test "any draw follows its report, in any order of rows" (case: SmallCase, seed:
   stderr = printed.as_stderr(printed.totals_warning(request.sizes().map(size => size + 1)))
   rng.shuffle(edit rows)
   options = "--budget {request.budget} --bands {request.max_bands} --fill-blanks"
-  with_tool(() => {
-    write_file("list.csv", list)
-    write_file("shuffled.csv", "name,size,last_year\n" + rows.join(""))
-    expected = printed.draw_for(run_command("list.csv {options}").stdout, list, "{seed}")
-    expect expected.count(",survey,") == request.budget
-    for file in ["list.csv", "shuffled.csv"] {
-      expect run_command("{file} {options} --draw {seed}")
-        == CommandResult { stdout: expected, stderr }
-    }
-  })
+  shuffled = "name,size,last_year\n" + rows.join("")
+  expected = printed.draw_for(run_on(list, options).stdout, list, "{seed}")
+  expect expected.count(",survey,") == request.budget
+  for ordered in [list, shuffled] {
+    expect run_on(ordered, "{options} --draw {seed}") == CommandResult { stdout: expected, stderr }
+  }
 }
 
 const sixteen = """
@@ -500,11 +438,6 @@ const thirteen = """
   Norte,50,8200
   """
 
-fn run_on(list: Str, options: Str) -> CommandResult {
-  write_file("list.csv", list)
-  run_command("list.csv {options}")
-}
-
 test "the new design's bands are chosen to meet the minimum" with scenarios {
   expected = """
     Surveying 8 of 16 lodgings. Last year's total was 173,000.
@@ -528,9 +461,7 @@ test "the new design's bands are chosen to meet the minimum" with scenarios {
 
     """
 
-  with_tool(() => {
-    expect run_on(sixteen, "--budget 8 --min-sample 2") == CommandResult { stdout: expected }
-  })
+  expect run_on(sixteen, "--budget 8 --min-sample 2") == CommandResult { stdout: expected }
 }
 
 test "a minimum of 1 allows one sample in a band, as no minimum does" with scenarios {
@@ -557,10 +488,8 @@ test "a minimum of 1 allows one sample in a band, as no minimum does" with scena
 
     """
 
-  with_tool(() => {
-    expect run_on(sixteen, "--budget 8 --min-sample 1") == CommandResult { stdout: expected }
-    expect run_on(sixteen, "--budget 8") == CommandResult { stdout: expected }
-  })
+  expect run_on(sixteen, "--budget 8 --min-sample 1") == CommandResult { stdout: expected }
+  expect run_on(sixteen, "--budget 8") == CommandResult { stdout: expected }
 }
 
 test "a band with fewer lodgings than the minimum is surveyed in full" with scenarios {
@@ -585,9 +514,7 @@ test "a band with fewer lodgings than the minimum is surveyed in full" with scen
 
     """
 
-  with_tool(() => {
-    expect run_on(sixteen, "--budget 6 --min-sample 4") == CommandResult { stdout: expected }
-  })
+  expect run_on(sixteen, "--budget 6 --min-sample 4") == CommandResult { stdout: expected }
 }
 
 test "a band in the middle can be surveyed in full to meet the minimum" with scenarios {
@@ -614,9 +541,7 @@ test "a band in the middle can be surveyed in full to meet the minimum" with sce
 
     """
 
-  with_tool(() => {
-    expect run_on(thirteen, "--budget 8 --min-sample 3") == CommandResult { stdout: expected }
-  })
+  expect run_on(thirteen, "--budget 8 --min-sample 3") == CommandResult { stdout: expected }
 }
 
 test "a draw follows the design that meets the minimum" with scenarios {
@@ -651,10 +576,8 @@ test "a draw follows the design that meets the minimum" with scenarios {
 
     """
 
-  with_tool(() => {
-    expect run_on(list, "--budget 6 --bands 3 --min-sample 2 --fill-blanks --draw 2027")
-      == CommandResult { stdout: expected }
-  })
+  expect run_on(list, "--budget 6 --bands 3 --min-sample 2 --fill-blanks --draw 2027")
+    == CommandResult { stdout: expected }
 }
 
 test "the minimum can be the whole budget" with scenarios {
@@ -675,39 +598,31 @@ test "the minimum can be the whole budget" with scenarios {
 
     """
 
-  with_tool(() => {
-    expect run_on(thirteen, "--budget 4 --bands 1 --min-sample 4")
-      == CommandResult { stdout: expected }
-  })
+  expect run_on(thirteen, "--budget 4 --bands 1 --min-sample 4")
+    == CommandResult { stdout: expected }
 }
 
 test "a minimum that isn't a whole number from 1 to the budget is refused" with scenarios {
   minimum = each("9", "0", "-1", "2.5", "two", "''", "", "99999999999999999999")
   draw_option = each("", "--draw 2027")
-  with_tool(() => {
-    outcome = run_on(sixteen, "--budget 8 {draw_option} --min-sample {minimum}")
-    expect outcome.exit_code == 2 and outcome.stdout == ""
-    expect outcome.stderr.contains("--min-sample")
-  })
+  outcome = run_on(sixteen, "--budget 8 {draw_option} --min-sample {minimum}")
+  expect outcome.exit_code == 2 and outcome.stdout == ""
+  expect outcome.stderr.contains("--min-sample")
 }
 
 test "the help describes the minimum" with scenarios {
-  with_tool(() => {
-    expect run_command("--help").stdout.contains("--min-sample N")
-  })
+  expect run_on("", "--help").stdout.contains("--min-sample N")
 }
 
 // Only one band could meet the minimum, and it would mix the guesthouses with the resorts.
 test "an old design that beats all that meet the minimum stands, with a warning" with scenarios {
   list = "name,size,last_year\nA,2,100\nB,3,110\nC,4,120\nD,200,9000\nE,210,9010\nF,220,9020\n"
   (draw_option, last_line) = each(("", minimum_warning), ("--draw 2027", ""))
-  with_tool(() => {
-    expect run_on(list, "--budget 2").stdout.ends_with("so the old design stands.\n")
-    expect run_on(list, "--budget 2 --min-sample 2 {draw_option}") == CommandResult {
-      stdout: run_on(list, "--budget 2 {draw_option}").stdout + last_line,
-      stderr: "size-bands: {minimum_warning}",
-    }
-  })
+  expect run_on(list, "--budget 2").stdout.ends_with("so the old design stands.\n")
+  expect run_on(list, "--budget 2 --min-sample 2 {draw_option}") == CommandResult {
+    stdout: run_on(list, "--budget 2 {draw_option}").stdout + last_line,
+    stderr: "size-bands: {minimum_warning}",
+  }
 }
 
 test "any minimum gives a true report, the same old design and a draw to match" (case: SmallCase)
@@ -719,21 +634,19 @@ test "any minimum gives a true report, the same old design and a draw to match" 
 
   list = "name,size,last_year\n" + rows.join("")
   usual_options = "--budget {request.budget} --bands {request.max_bands}"
-  with_tool(() => {
-    usual = run_on(list, usual_options)
-    for min_sample in 1..=request.budget {
-      options = "{usual_options} --min-sample {min_sample}"
-      outcome = run_on(list, options)
-      expect outcome.exit_code == 0
-      printed.expect_report(outcome.stdout, outcome.stderr, with_minimum(request, min_sample))
-      expect outcome.stdout.cut_text("New design").0 == usual.stdout.cut_text("New design").0
-      if min_sample == 1 { expect outcome == usual }
+  usual = run_on(list, usual_options)
+  for min_sample in 1..=request.budget {
+    options = "{usual_options} --min-sample {min_sample}"
+    outcome = run_on(list, options)
+    expect outcome.exit_code == 0
+    printed.expect_report(outcome.stdout, outcome.stderr, with_minimum(request, min_sample))
+    expect outcome.stdout.cut_text("New design").0 == usual.stdout.cut_text("New design").0
+    if min_sample == 1 { expect outcome == usual }
 
-      drawn = printed.draw_for(outcome.stdout, list, "2027")
-      expect run_on(list, "{options} --draw 2027")
-        == CommandResult { stdout: drawn, stderr: outcome.stderr }
-    }
-  })
+    drawn = printed.draw_for(outcome.stdout, list, "2027")
+    expect run_on(list, "{options} --draw 2027")
+      == CommandResult { stdout: drawn, stderr: outcome.stderr }
+  }
 }
 
 const eight_with_points = """
@@ -773,10 +686,8 @@ test "points that may mark thousands are read as decimals, with a warning" with 
 
     """
 
-  with_tool(() => {
-    expect run_on(eight_with_points, "--budget 4 --bands 3")
-      == CommandResult { stdout: expected + points_warning, stderr: "size-bands: {points_warning}" }
-  })
+  expect run_on(eight_with_points, "--budget 4 --bands 3")
+    == CommandResult { stdout: expected + points_warning, stderr: "size-bands: {points_warning}" }
 }
 
 test "a figure such as 0.540 shows that the points are decimal ones" with scenarios {
@@ -801,9 +712,7 @@ test "a figure such as 0.540 shows that the points are decimal ones" with scenar
 
     """
 
-  with_tool(() => {
-    expect run_on(list, "--budget 4 --bands 3") == CommandResult { stdout: expected }
-  })
+  expect run_on(list, "--budget 4 --bands 3") == CommandResult { stdout: expected }
 }
 
 // Whole figures, as their thousands and the rest. The largest have two points.
@@ -820,19 +729,17 @@ test "no list with points between thousands is misread in silence" (figures: Who
     pointed.add("Inn {at},{at + 1}, {figure.with_commas().replace(",", ".")}\n")
   }
 
-  with_tool(() => {
-    for options in ["--budget 1 --fill-blanks", "--budget 1 --fill-blanks --draw 2027"] {
-      outcome = run_on(pointed, options)
-      if figures.any(figure => figure.0 == 1000) {
-        expect outcome.exit_code == 2 and outcome.stdout == ""
-      } else {
-        expect outcome.exit_code == 0
-        expect outcome.stderr.contains(points_warning) == figures.any(figure => figure.0 > 0)
-      }
-
-      expect not run_on(plain, options).stderr.contains(points_warning)
+  for options in ["--budget 1 --fill-blanks", "--budget 1 --fill-blanks --draw 2027"] {
+    outcome = run_on(pointed, options)
+    if figures.any(figure => figure.0 == 1000) {
+      expect outcome.exit_code == 2 and outcome.stdout == ""
+    } else {
+      expect outcome.exit_code == 0
+      expect outcome.stderr.contains(points_warning) == figures.any(figure => figure.0 > 0)
     }
-  })
+
+    expect not run_on(plain, options).stderr.contains(points_warning)
+  }
 }
 
 const eight = """
@@ -873,10 +780,8 @@ test "a row of totals is kept, with a warning" with scenarios {
     """
 
   line = totals_warning("1,106")
-  with_tool(() => {
-    expect run_on("{eight}\nTotal,1106,292060\n", "--budget 5 --bands 3")
-      == CommandResult { stdout: expected + line, stderr: "size-bands: {line}" }
-  })
+  expect run_on("{eight}\nTotal,1106,292060\n", "--budget 5 --bands 3")
+    == CommandResult { stdout: expected + line, stderr: "size-bands: {line}" }
 }
 
 test "a draw warns of a row of totals on standard error alone" with scenarios {
@@ -895,10 +800,8 @@ test "a draw warns of a row of totals on standard error alone" with scenarios {
 
     """
 
-  with_tool(() => {
-    expect run_on(list, "--budget 5 --bands 3 --draw -5")
-      == CommandResult { stdout: expected, stderr: "size-bands: {totals_warning("1,106")}" }
-  })
+  expect run_on(list, "--budget 5 --bands 3 --draw -5")
+    == CommandResult { stdout: expected, stderr: "size-bands: {totals_warning("1,106")}" }
 }
 
 // The totals of a single lodging would look just like a second one.
@@ -911,15 +814,13 @@ test "no row of totals passes in silence, wherever it is" (sizes: SeveralSizes, 
   rows.insert(Int(place) % (rows.size + 1), "All,{total},\n")
   list = "name,size,last_year\n" + rows.join("")
   line = totals_warning(total.with_commas())
-  with_tool(() => {
-    outcome = run_on(list, "--budget 2 --fill-blanks")
-    expect outcome.exit_code == 0 and outcome.stderr == "size-bands: {line}"
-    expect outcome.stdout.ends_with(line)
-    expect run_on(list, "--budget 2 --fill-blanks --draw 2027") == CommandResult {
-      stdout: printed.draw_for(outcome.stdout, list, "2027"),
-      stderr: outcome.stderr,
-    }
-  })
+  outcome = run_on(list, "--budget 2 --fill-blanks")
+  expect outcome.exit_code == 0 and outcome.stderr == "size-bands: {line}"
+  expect outcome.stdout.ends_with(line)
+  expect run_on(list, "--budget 2 --fill-blanks --draw 2027") == CommandResult {
+    stdout: printed.draw_for(outcome.stdout, list, "2027"),
+    stderr: outcome.stderr,
+  }
 }
 
 test "ditto marks that would swallow a lodging are refused, with the line" with scenarios {
@@ -934,12 +835,10 @@ test "ditto marks that would swallow a lodging are refused, with the line" with 
     """
 
   draw_option = each("", "--draw 2027")
-  with_tool(() => {
-    outcome = run_on(list, "--budget 2 {draw_option}")
-    expect outcome.exit_code == 2 and outcome.stdout == ""
-    expect outcome.stderr.starts_with("size-bands: line 3: ")
-    expect outcome.stderr.contains("ditto marks")
-  })
+  outcome = run_on(list, "--budget 2 {draw_option}")
+  expect outcome.exit_code == 2 and outcome.stdout == ""
+  expect outcome.stderr.starts_with("size-bands: line 3: ")
+  expect outcome.stderr.contains("ditto marks")
 }
 
 test "addresses on several lines, and ditto marks that a spreadsheet saved, are kept"
@@ -962,30 +861,24 @@ test "addresses on several lines, and ditto marks that a spreadsheet saved, are 
     "Estrela,14,2430,\", Praia,\",2,2,survey,1.000000\n",
   ].join("")
 
-  with_tool(() => {
-    expect run_on(list, "--budget 3 --bands 2 --draw 2027") == CommandResult { stdout: expected }
-  })
+  expect run_on(list, "--budget 3 --bands 2 --draw 2027") == CommandResult { stdout: expected }
 }
 
 test "an option isn't taken for a forgotten seed" with scenarios {
-  with_tool(() => {
-    expect run_on(eight, "--budget 4 --draw --fill-blanks")
-      == refusal("--draw needs a seed after it, and a seed can't begin with two dashes")
-  })
+  expect run_on(eight, "--budget 4 --draw --fill-blanks")
+    == refusal("--draw needs a seed after it, and a seed can't begin with two dashes")
 }
 
 // The options come from the help, so that one which is added later is tried too.
 test "a forgotten seed is refused by name, whichever option comes next" with scenarios {
-  with_tool(() => {
-    names = run_command("--help").stdout.words().filter(word => word.starts_with("--"))
-    expect names.has("--budget") and names.has("--fill-blanks")
-    for name in names {
-      for next in ["{name}", "{name} 2", "{name}=2"] {
-        expect run_on(eight, "--budget 4 --draw {next}") == refusal(forgotten_seed)
-        expect run_on(eight, "--draw {next}") == refusal(forgotten_seed)
-      }
+  names = run_on("", "--help").stdout.words().filter(word => word.starts_with("--"))
+  expect names.has("--budget") and names.has("--fill-blanks")
+  for name in names {
+    for next in ["{name}", "{name} 2", "{name}=2"] {
+      expect run_on(eight, "--budget 4 --draw {next}") == refusal(forgotten_seed)
+      expect run_on(eight, "--draw {next}") == refusal(forgotten_seed)
     }
-  })
+  }
 }
 
 test "a report says itself that a band is short of the minimum" with scenarios {
@@ -1028,19 +921,13 @@ test "a report says itself that a band is short of the minimum" with scenarios {
 
     """
 
-  with_tool(() => {
-    expect run_on(list, "--budget 4 --bands 4 --min-sample 2") == CommandResult {
-      stdout: expected + minimum_warning,
-      stderr: "size-bands: {minimum_warning}",
-    }
+  expect run_on(list, "--budget 4 --bands 4 --min-sample 2")
+    == CommandResult { stdout: expected + minimum_warning, stderr: "size-bands: {minimum_warning}" }
 
-    sixty = csv_of(List.filled_by(60, at => lodgings.Lodging {
-      size: at + 1,
-      figure: F64(200 * (at + 1)),
-    }))
+  sixty =
+    csv_of(List.filled_by(60, at => lodgings.Lodging { size: at + 1, figure: F64(200 * (at + 1)) }))
 
-    expect run_on(sixty, "--budget 7 --min-sample 2").stdout.ends_with(minimum_warning)
-  })
+  expect run_on(sixty, "--budget 7 --min-sample 2").stdout.ends_with(minimum_warning)
 }
 
 test "all three warnings come in order, and change nothing else" with scenarios {
@@ -1050,21 +937,18 @@ test "all three warnings come in order, and change nothing else" with scenarios 
   list = "name,size,last_year\n" + each(rows, rows.reversed()).join("\n")
   warnings = points_warning + totals_warning("190") + minimum_warning
   stderr = printed.as_stderr(warnings)
-  with_tool(() => {
-    // These are the same figures, and the old design stands at either minimum.
-    plain =
-      run_on(list.replace("1.100", "1.1"), "--budget 2").stdout.trim_suffix(totals_warning("190"))
-    expect plain.ends_with("so the old design stands.\n")
-    expect run_on(list, "--budget 2 --min-sample 2")
-      == CommandResult { stdout: plain + warnings, stderr }
-    expect run_on(list, "--budget 2 --min-sample 2 --draw 2027")
-      == CommandResult { stdout: printed.draw_for(plain, list, "2027"), stderr }
-  })
+
+  // These are the same figures, and the old design stands at either minimum.
+  plain =
+    run_on(list.replace("1.100", "1.1"), "--budget 2").stdout.trim_suffix(totals_warning("190"))
+  expect plain.ends_with("so the old design stands.\n")
+  expect run_on(list, "--budget 2 --min-sample 2")
+    == CommandResult { stdout: plain + warnings, stderr }
+  expect run_on(list, "--budget 2 --min-sample 2 --draw 2027")
+    == CommandResult { stdout: printed.draw_for(plain, list, "2027"), stderr }
 }
 
 test "a list that's refused gets no warnings" with scenarios {
-  with_tool(() => {
-    expect run_on("{eight_with_points}\nAlba,1106,292.060", "--budget 4 --draw 2027")
-      == refusal(`line 2 and line 10 both have the name "Alba"`)
-  })
+  expect run_on("{eight_with_points}\nAlba,1106,292.060", "--budget 4 --draw 2027")
+    == refusal(`line 2 and line 10 both have the name "Alba"`)
 }
