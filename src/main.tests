@@ -1,9 +1,13 @@
 // These tests run the real main on a simulated machine.
 import random
 import server/scenarios { CommandResult, run_command, start_command }
+import ./command/messages {
+  as_stderr, early_stop_warning, minimum_warning, points_warning, refusal, totals_warning,
+  warnings_for_sizes,
+}
+import ./command/printed
 import ./command/tool { run_on, with_list }
 import ./legacy { Legacy, Quota }
-import ./printed { minimum_warning }
 import ./samples { SmallCase, survey_of, with_minimum }
 
 const guesthouses_and_resorts = """
@@ -29,10 +33,6 @@ const with_new_lodgings = """
   New Hotel,50,\u{20}
   Coral Guesthouse,5,1000
   """
-
-fn refusal(message: Str) -> CommandResult {
-  CommandResult { exit_code: 2, stderr: "size-bands: {message}\n" }
-}
 
 test "both designs are printed with their errors" with scenarios {
   expected = """
@@ -99,7 +99,7 @@ test "any report is true of its list, and the same in reverse" (case: SmallCase)
   reversed = csv_of(request.lodgings.reversed())
   outcome = run_on(list, options)
   expect outcome.exit_code == 0
-  expect outcome.stderr == printed.as_stderr(printed.totals_warning(request.sizes()))
+  expect outcome.stderr == as_stderr(warnings_for_sizes(request.sizes()))
   printed.expect_report(outcome.stdout, outcome.stderr, request)
   expect run_on(reversed, options) == outcome
 }
@@ -355,8 +355,9 @@ test "a seed is any text that isn't empty and doesn't begin with two dashes" wit
   expect drawn.stdout.starts_with("name,size,last_year,draw_band,")
   expect run_on(guesthouses_and_resorts, "--budget 4 --draw ''")
     == refusal("--draw needs a seed that isn't empty")
-  expect run_on(guesthouses_and_resorts, "--budget 4 --draw --") == refusal(forgotten_seed)
-  expect run_on(guesthouses_and_resorts, "--budget 4 --draw=--2027") == refusal(forgotten_seed)
+  expect run_on(guesthouses_and_resorts, "--budget 4 --draw --") == refusal(messages.forgotten_seed)
+  expect run_on(guesthouses_and_resorts, "--budget 4 --draw=--2027")
+    == refusal(messages.forgotten_seed)
 }
 
 // A search that runs out of steps takes main half a minute, so this gives it none.
@@ -372,8 +373,7 @@ test "a draw warns on standard error if the search stopped early" with scenarios
   scenarios.run(draw_after_short_search, autostart: false, scene: () => {
     drawn = run_command("")
     expect drawn.exit_code == 0 and drawn.stdout.lines().size == 61
-    expect drawn.stderr
-      == "size-bands: Too many designs were nearly tied to try them all, so a better one may exist.\n"
+    expect drawn.stderr == as_stderr(early_stop_warning)
   })
 }
 
@@ -390,7 +390,7 @@ test "any draw follows its report, in any order of rows" (case: SmallCase, seed:
   })
 
   list = "name,size,last_year\n" + rows.join("")
-  stderr = printed.as_stderr(printed.totals_warning(request.sizes().map(size => size + 1)))
+  stderr = as_stderr(warnings_for_sizes(request.sizes().map(size => size + 1)))
   rng.shuffle(edit rows)
   options = "--budget {request.budget} --bands {request.max_bands} --fill-blanks"
   shuffled = "name,size,last_year\n" + rows.join("")
@@ -621,7 +621,7 @@ test "an old design that beats all that meet the minimum stands, with a warning"
   expect run_on(list, "--budget 2").stdout.ends_with("so the old design stands.\n")
   expect run_on(list, "--budget 2 --min-sample 2 {draw_option}") == CommandResult {
     stdout: run_on(list, "--budget 2 {draw_option}").stdout + last_line,
-    stderr: "size-bands: {minimum_warning}",
+    stderr: as_stderr(minimum_warning),
   }
 }
 
@@ -661,9 +661,6 @@ const eight_with_points = """
   Horizonte,720,205.300
   """
 
-const points_warning =
-  "Figures such as 1.200 were read as decimals. If the points mark thousands, take them out.\n"
-
 test "points that may mark thousands are read as decimals, with a warning" with scenarios {
   expected = """
     Surveying 4 of 8 lodgings. Last year's total was 2,620.
@@ -687,7 +684,7 @@ test "points that may mark thousands are read as decimals, with a warning" with 
     """
 
   expect run_on(eight_with_points, "--budget 4 --bands 3")
-    == CommandResult { stdout: expected + points_warning, stderr: "size-bands: {points_warning}" }
+    == CommandResult { stdout: expected + points_warning, stderr: as_stderr(points_warning) }
 }
 
 test "a figure such as 0.540 shows that the points are decimal ones" with scenarios {
@@ -754,10 +751,6 @@ const eight = """
   Horizonte,720,205300
   """
 
-fn totals_warning(size: Str) -> Text {
-  "The row of size {size} may be a row of totals, as the other sizes add up to that.\n"
-}
-
 test "a row of totals is kept, with a warning" with scenarios {
   expected = """
     Surveying 5 of 9 lodgings. Last year's total was 584,120.
@@ -779,9 +772,9 @@ test "a row of totals is kept, with a warning" with scenarios {
 
     """
 
-  line = totals_warning("1,106")
+  line = totals_warning(1106)
   expect run_on("{eight}\nTotal,1106,292060\n", "--budget 5 --bands 3")
-    == CommandResult { stdout: expected + line, stderr: "size-bands: {line}" }
+    == CommandResult { stdout: expected + line, stderr: as_stderr(line) }
 }
 
 test "a draw warns of a row of totals on standard error alone" with scenarios {
@@ -801,7 +794,7 @@ test "a draw warns of a row of totals on standard error alone" with scenarios {
     """
 
   expect run_on(list, "--budget 5 --bands 3 --draw -5")
-    == CommandResult { stdout: expected, stderr: "size-bands: {totals_warning("1,106")}" }
+    == CommandResult { stdout: expected, stderr: as_stderr(totals_warning(1106)) }
 }
 
 // The totals of a single lodging would look just like a second one.
@@ -813,9 +806,9 @@ test "no row of totals passes in silence, wherever it is" (sizes: SeveralSizes, 
   var rows = List.filled_by(sizes.size, at => "Inn {at},{sizes[at]},{100 * at}\n")
   rows.insert(Int(place) % (rows.size + 1), "All,{total},\n")
   list = "name,size,last_year\n" + rows.join("")
-  line = totals_warning(total.with_commas())
+  line = totals_warning(total)
   outcome = run_on(list, "--budget 2 --fill-blanks")
-  expect outcome.exit_code == 0 and outcome.stderr == "size-bands: {line}"
+  expect outcome.exit_code == 0 and outcome.stderr == as_stderr(line)
   expect outcome.stdout.ends_with(line)
   expect run_on(list, "--budget 2 --fill-blanks --draw 2027") == CommandResult {
     stdout: printed.draw_for(outcome.stdout, list, "2027"),
@@ -865,8 +858,7 @@ test "addresses on several lines, and ditto marks that a spreadsheet saved, are 
 }
 
 test "an option isn't taken for a forgotten seed" with scenarios {
-  expect run_on(eight, "--budget 4 --draw --fill-blanks")
-    == refusal("--draw needs a seed after it, and a seed can't begin with two dashes")
+  expect run_on(eight, "--budget 4 --draw --fill-blanks") == refusal(messages.forgotten_seed)
 }
 
 // The options come from the help, so that one which is added later is tried too.
@@ -875,8 +867,8 @@ test "a forgotten seed is refused by name, whichever option comes next" with sce
   expect names.has("--budget") and names.has("--fill-blanks")
   for name in names {
     for next in ["{name}", "{name} 2", "{name}=2"] {
-      expect run_on(eight, "--budget 4 --draw {next}") == refusal(forgotten_seed)
-      expect run_on(eight, "--draw {next}") == refusal(forgotten_seed)
+      expect run_on(eight, "--budget 4 --draw {next}") == refusal(messages.forgotten_seed)
+      expect run_on(eight, "--draw {next}") == refusal(messages.forgotten_seed)
     }
   }
 }
@@ -922,7 +914,7 @@ test "a report says itself that a band is short of the minimum" with scenarios {
     """
 
   expect run_on(list, "--budget 4 --bands 4 --min-sample 2")
-    == CommandResult { stdout: expected + minimum_warning, stderr: "size-bands: {minimum_warning}" }
+    == CommandResult { stdout: expected + minimum_warning, stderr: as_stderr(minimum_warning) }
 
   sixty =
     csv_of(List.filled_by(60, at => lodgings.Lodging { size: at + 1, figure: F64(200 * (at + 1)) }))
@@ -935,12 +927,11 @@ test "all three warnings come in order, and change nothing else" with scenarios 
     "A,2,1.100", "B,3,1.110", "C,4,1.120", "D,90,9.000", "E,91,9.010", "F,190,9.020",
   ]
   list = "name,size,last_year\n" + each(rows, rows.reversed()).join("\n")
-  warnings = points_warning + totals_warning("190") + minimum_warning
-  stderr = printed.as_stderr(warnings)
+  warnings = points_warning + totals_warning(190) + minimum_warning
+  stderr = as_stderr(warnings)
 
   // These are the same figures, and the old design stands at either minimum.
-  plain =
-    run_on(list.replace("1.100", "1.1"), "--budget 2").stdout.trim_suffix(totals_warning("190"))
+  plain = run_on(list.replace("1.100", "1.1"), "--budget 2").stdout.trim_suffix(totals_warning(190))
   expect plain.ends_with("so the old design stands.\n")
   expect run_on(list, "--budget 2 --min-sample 2")
     == CommandResult { stdout: plain + warnings, stderr }

@@ -1,8 +1,9 @@
 // Reads a report back as its user would, and checks it against the list.
 import codec
 import sha256
-import ./model
-import ./survey { Survey }
+import ../model
+import ../survey { Survey }
+import ./messages { as_stderr, minimum_warning, warnings_for_sizes }
 
 data Row { smallest: Int, largest: Int, members: Int, sample: Int, is_in_full: Bool }
 
@@ -63,26 +64,6 @@ fn checked_error(section: Str, survey: Survey) -> F64 {
   error
 }
 
-pub const minimum_warning = "The old design stands, though it doesn't meet --min-sample. "
-  + "Every design that was found to meet it has more error.\n"
-
-// The line that warns of a row of totals, or nothing if these sizes don't call for it.
-pub fn totals_warning(sizes: [Int]) -> Text {
-  for at, size in sizes {
-    if sizes.count(other => other > 0) >= 3 and size == sizes[..at].sum() + sizes[at + 1..].sum() {
-      return "The row of size {size.with_commas()} may be a row of totals, "
-        + "as the other sizes add up to that.\n"
-    }
-  }
-
-  ""
-}
-
-// Warnings as they go to standard error.
-pub fn as_stderr(warnings: Str) -> Text {
-  warnings.lines().map(line => "size-bands: {line}\n").join("")
-}
-
 // The list mustn't have figures such as 1.200, which a survey doesn't show.
 pub fn expect_report(report: Str, stderr: Str, survey: Survey) {
   [heading, old_design, new_design, ending] =
@@ -96,7 +77,7 @@ pub fn expect_report(report: Str, stderr: Str, survey: Survey) {
   new_error = checked_error(new_design, survey)
   least = model.least_error(survey)
   old_stands = new_design.lines()[1..] == old_design.lines()[1..]
-  var warnings = totals_warning(survey.sizes())
+  var warnings = warnings_for_sizes(survey.sizes())
   if meets_minimum(new_design, survey.min_sample) {
     expect (new_error - least).abs() <= 1e-9 * least
     expect new_error <= old_error * (1.0 + 1e-9)
