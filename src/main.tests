@@ -1,6 +1,7 @@
 // These tests run the real main on a simulated machine.
 import random
 import server/scenarios { CommandResult, run_command, start_command }
+import ./command/lists { csv_of, eight, guesthouses_and_resorts, rows_of }
 import ./command/messages {
   as_stderr, early_stop_warning, minimum_warning, points_warning, refusal, totals_warning,
   warnings_for_sizes,
@@ -8,19 +9,7 @@ import ./command/messages {
 import ./command/printed
 import ./command/tool { run_on, with_list }
 import ./legacy { Legacy, Quota }
-import ./samples { SmallCase, survey_of, with_minimum }
-
-const guesthouses_and_resorts = """
-  name,size,last_year
-  Anchor,2,100
-  Breeze,2,120
-  Coral,4,200
-  Dune,6,260
-  Egret,10,500
-  Fern,12,640
-  Grand,200,20000
-  Horizon,450,61000
-  """
+import ./samples { SmallCase, regular_survey, with_minimum }
 
 const with_new_lodgings = """
   name,size,last_year
@@ -88,20 +77,15 @@ test "the order of the list doesn't change how the total is rounded" with scenar
   expect run_on(other, "--budget 2") == report
 }
 
-fn csv_of(listed: [lodgings.Lodging]) -> Text {
-  "size,last_year\n" + listed.map(lodging => "{lodging.size},{lodging.figure}\n").join("")
-}
-
 test "any report is true of its list, and the same in reverse" (case: SmallCase) with scenarios {
   request = case.survey()
   options = "--budget {request.budget} --bands {request.max_bands}"
-  list = csv_of(request.lodgings)
-  reversed = csv_of(request.lodgings.reversed())
-  outcome = run_on(list, options)
+  rows = rows_of(request)
+  outcome = run_on(csv_of(rows), options)
   expect outcome.exit_code == 0
   expect outcome.stderr == as_stderr(warnings_for_sizes(request.sizes()))
   printed.expect_report(outcome.stdout, outcome.stderr, request)
-  expect run_on(reversed, options) == outcome
+  expect run_on(csv_of(rows.reversed()), options) == outcome
 }
 
 test "there are four bands unless another number is asked for" with scenarios {
@@ -362,7 +346,7 @@ test "a seed is any text that isn't empty and doesn't begin with two dashes" wit
 
 // A search that runs out of steps takes main half a minute, so this gives it none.
 fn draw_after_short_search() -> u8 {
-  request = survey_of(List.filled_by(60, at => (at, 10 * at)), 40, 3)
+  request = regular_survey()
   entries = List.filled_by(60, at => roster.Entry { size: at, name: "{at}".bytes, cells: [] })
   designs = Comparison.of(request, max_steps: 0) catch _ { return 1 }
   print_draw(Roster { headings: [], entries }, designs, cli.AnyText("2027")) catch _ { return 1 }
@@ -383,17 +367,18 @@ test "any draw follows its report, in any order of rows" (case: SmallCase, seed:
   var rng = random.new(seed)
 
   // The first lodging is never blank, and no size is 0, so that there's always a rate.
-  var rows = List.filled_by(request.lodgings.size, at => {
-    lodging = request.lodgings[at]
-    figure = if at > 0 and rng.below(4) == 0 { "" } else { "{lodging.figure}" }
-    "Inn {at},{lodging.size + 1},{figure}\n"
-  })
+  var rows = rows_of(request).map(((size, figure)) => (size + 1, figure))
+  for at in 1..rows.size {
+    if rng.below(4) == 0 { rows[at].1 = "" }
+  }
 
-  list = "name,size,last_year\n" + rows.join("")
-  stderr = as_stderr(warnings_for_sizes(request.sizes().map(size => size + 1)))
-  rng.shuffle(edit rows)
+  list = csv_of(rows)
+  var lines = list.lines()
+  rng.shuffle(edit lines[1..])
+  shuffled = lines.join("\n") + "\n"
+
+  stderr = as_stderr(warnings_for_sizes(rows.map(row => row.0)))
   options = "--budget {request.budget} --bands {request.max_bands} --fill-blanks"
-  shuffled = "name,size,last_year\n" + rows.join("")
   expected = printed.draw_for(run_on(list, options).stdout, list, "{seed}")
   expect expected.count(",survey,") == request.budget
   for ordered in [list, shuffled] {
@@ -628,11 +613,7 @@ test "an old design that beats all that meet the minimum stands, with a warning"
 test "any minimum gives a true report, the same old design and a draw to match" (case: SmallCase)
     with scenarios {
   request = case.survey()
-  rows = List.filled_by(request.lodgings.size, at => {
-    "Inn {at},{request.lodgings[at].size},{request.lodgings[at].figure}\n"
-  })
-
-  list = "name,size,last_year\n" + rows.join("")
+  list = csv_of(rows_of(request))
   usual_options = "--budget {request.budget} --bands {request.max_bands}"
   usual = run_on(list, usual_options)
   for min_sample in 1..=request.budget {
@@ -719,15 +700,15 @@ type WholeFigures = List<(Thousands, Rest)> where 1 <= it.size <= 8
 
 test "no list with points between thousands is misread in silence" (figures: WholeFigures)
     with scenarios {
-  var plain = "name,size,last_year\nNew Inn,5,\n", pointed = copy plain
+  var rows: List<(Int, Text)> = [(5, "")], pointed_rows = copy rows
   for at, (thousands, rest) in figures {
     figure = 1000 * thousands + rest
-    plain.add("Inn {at},{at + 1},{figure}\n")
-    pointed.add("Inn {at},{at + 1}, {figure.with_commas().replace(",", ".")}\n")
+    rows.push((at + 1, "{figure}"))
+    pointed_rows.push((at + 1, " {figure.with_commas().replace(",", ".")}"))
   }
 
   for options in ["--budget 1 --fill-blanks", "--budget 1 --fill-blanks --draw 2027"] {
-    outcome = run_on(pointed, options)
+    outcome = run_on(csv_of(pointed_rows), options)
     if figures.any(figure => figure.0 == 1000) {
       expect outcome.exit_code == 2 and outcome.stdout == ""
     } else {
@@ -735,21 +716,9 @@ test "no list with points between thousands is misread in silence" (figures: Who
       expect outcome.stderr.contains(points_warning) == figures.any(figure => figure.0 > 0)
     }
 
-    expect not run_on(plain, options).stderr.contains(points_warning)
+    expect not run_on(csv_of(rows), options).stderr.contains(points_warning)
   }
 }
-
-const eight = """
-  name,size,last_year
-  Alba,3,540
-  Brisa,4,820
-  Coral,6,970
-  Duna,9,1750
-  Estrela,14,2430
-  Farol,40,8160
-  Gaivota,310,72090
-  Horizonte,720,205300
-  """
 
 test "a row of totals is kept, with a warning" with scenarios {
   expected = """
@@ -803,9 +772,9 @@ type SeveralSizes = List<u32> where it.count(size => size > 0) >= 2 and it.size 
 test "no row of totals passes in silence, wherever it is" (sizes: SeveralSizes, place: u8)
     with scenarios {
   total = sizes.sum(size => Int(size))
-  var rows = List.filled_by(sizes.size, at => "Inn {at},{sizes[at]},{100 * at}\n")
-  rows.insert(Int(place) % (rows.size + 1), "All,{total},\n")
-  list = "name,size,last_year\n" + rows.join("")
+  var rows = List.filled_by(sizes.size, at => (Int(sizes[at]), "{100 * at}"))
+  rows.insert(Int(place) % (rows.size + 1), (total, ""))
+  list = csv_of(rows)
   line = totals_warning(total)
   outcome = run_on(list, "--budget 2 --fill-blanks")
   expect outcome.exit_code == 0 and outcome.stderr == as_stderr(line)
@@ -916,9 +885,7 @@ test "a report says itself that a band is short of the minimum" with scenarios {
   expect run_on(list, "--budget 4 --bands 4 --min-sample 2")
     == CommandResult { stdout: expected + minimum_warning, stderr: as_stderr(minimum_warning) }
 
-  sixty =
-    csv_of(List.filled_by(60, at => lodgings.Lodging { size: at + 1, figure: F64(200 * (at + 1)) }))
-
+  sixty = csv_of(List.filled_by(60, at => (at + 1, "{200 * (at + 1)}")))
   expect run_on(sixty, "--budget 7 --min-sample 2").stdout.ends_with(minimum_warning)
 }
 

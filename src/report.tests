@@ -1,4 +1,4 @@
-import ./samples { survey_of, with_minimum }
+import ./samples { regular_survey, survey_of, with_minimum }
 
 test amount {
   0.0         => "0"
@@ -29,7 +29,7 @@ test "the old design isn't said to stand if it lost a tie, even with no error" {
 }
 
 test "the report says if the search stopped early" {
-  survey = survey_of(List.filled_by(60, at => (at, 10 * at)), 40, 3)
+  survey = regular_survey()
   stopped = Comparison.of(survey, max_steps: 0)
   expect text(survey, stopped, []).ends_with("a better one may exist.\n")
   expect text(survey, stopped, [:thousands_points])

@@ -22,6 +22,11 @@ pub fn with_minimum(survey: Survey, min_sample: Int) -> Survey {
     else panic("the budget fits")
 }
 
+// A list like this has very many plans that are nearly as good as the best.
+pub fn regular_survey(unit: Unit = :ones) -> Survey {
+  survey_of(List.filled_by(60, at => (at, 10 * at)), 40, 3, unit)
+}
+
 // There are few sizes, so that lodgings often share one.
 pub type SmallSize = Int where 0 <= it <= 6
 pub type SmallRows = List<(SmallSize, u16)> where 1 <= it.size <= 12

@@ -2,7 +2,7 @@ import random
 import ./design { Design }
 import ./lodgings { Lodging }
 import ./model
-import ./samples { SmallCase, Unit, survey_of, with_minimum }
+import ./samples { SmallCase, Unit, regular_survey, survey_of, with_minimum }
 
 fn pairs(survey: Survey) -> List<(Int, Int)> {
   propose(survey).quotas.map(quota => (Int(quota.largest), Int(quota.sample)))
@@ -152,11 +152,6 @@ test "no design is better, at any budget" {
   for budget in min_sample..=rows.size {
     expect_best(with_minimum(survey_of(rows, budget, bands, unit), min_sample))
   }
-}
-
-// A list like this has very many plans that are nearly as good as the best.
-fn regular_survey(unit: Unit = :ones) -> Survey {
-  survey_of(List.filled_by(60, at => (at, 10 * at)), 40, 3, unit)
 }
 
 test "the best design is found among many near ties" {
