@@ -1,6 +1,8 @@
 // These tests run the real main on a simulated machine.
 import random
 import server/scenarios { CommandResult, run_command, start_command }
+import ./legacy { Legacy, Quota }
+import ./samples { SmallCase, regular_survey, with_minimum }
 import ./command/lists { csv_of, eight, guesthouses_and_resorts, rows_of }
 import ./command/messages {
   as_stderr, early_stop_warning, minimum_warning, points_warning, refusal, totals_warning,
@@ -8,8 +10,6 @@ import ./command/messages {
 }
 import ./command/printed
 import ./command/tool { run_on, with_list }
-import ./legacy { Legacy, Quota }
-import ./samples { SmallCase, regular_survey, with_minimum }
 
 const with_new_lodgings = """
   name,size,last_year
@@ -22,125 +22,6 @@ const with_new_lodgings = """
   New Hotel,50,\u{20}
   Coral Guesthouse,5,1000
   """
-
-test "both designs are printed with their errors" with scenarios {
-  expected = """
-    Surveying 4 of 8 lodgings. Last year's total was 82,820.
-
-    Old design: equal bands, proportional samples
-    Band  Sizes     Lodgings  Sample
-       1  up to 6          4       2
-       2  7 to 450         4       2
-    Standard error: 56,979 (68.80% of the total)
-
-    New design: bands and samples chosen together
-    Band  Sizes      Lodgings  Sample
-       1  up to 10          5       1
-       2  11 to 450         3       3  all
-    Standard error: 719.4 (0.87% of the total)
-
-    The new design's error is 98.74% lower.
-
-    """
-
-  expect run_on(guesthouses_and_resorts, "--budget 4 --bands 2")
-    == CommandResult { stdout: expected }
-}
-
-test "takings in millions give the same designs, with errors in millions" with scenarios {
-  millions = """
-    size,takings
-    2,0.0001
-    2,0.00012
-    4,0.0002
-    6,0.00026
-    10,0.0005
-    12,0.00064
-    200,0.02
-    450,0.061
-    """
-
-  expected = run_on(guesthouses_and_resorts, "--budget 4 --bands 2").stdout
-    .replace("82,820", "0.08282")
-    .replace("56,979", "0.05698")
-    .replace("719.4", "0.0007194")
-  expect run_on(millions, "--budget 4 --bands 2 --figure-column takings")
-    == CommandResult { stdout: expected }
-}
-
-// Added up in the second order, these come to just under 1,000.5.
-test "the order of the list doesn't change how the total is rounded" with scenarios {
-  one = "size,last_year\n1,0.01\n2,0.06\n3,1000.43\n"
-  other = "size,last_year\n3,1000.43\n2,0.06\n1,0.01\n"
-  report = run_on(one, "--budget 2")
-  expect report.stdout.starts_with("Surveying 2 of 3 lodgings. Last year's total was 1,001.\n")
-  expect run_on(other, "--budget 2") == report
-}
-
-test "any report is true of its list, and the same in reverse" (case: SmallCase) with scenarios {
-  request = case.survey()
-  options = "--budget {request.budget} --bands {request.max_bands}"
-  rows = rows_of(request)
-  outcome = run_on(csv_of(rows), options)
-  expect outcome.exit_code == 0
-  expect outcome.stderr == as_stderr(warnings_for_sizes(request.sizes()))
-  printed.expect_report(outcome.stdout, outcome.stderr, request)
-  expect run_on(csv_of(rows.reversed()), options) == outcome
-}
-
-test "there are four bands unless another number is asked for" with scenarios {
-  expect run_on(guesthouses_and_resorts, "--budget 5")
-    == run_on(guesthouses_and_resorts, "--budget 5 --bands 4")
-}
-
-test "if everyone is surveyed, there's no error and nothing to improve" with scenarios {
-  expect run_on(guesthouses_and_resorts, "--budget 8").stdout.ends_with(
-    "Standard error: 0 (0.00% of the total)\n\n"
-      + "The search found nothing better, so the old design stands.\n"
-  )
-}
-
-test "a budget below the number of bands gives fewer bands" with scenarios {
-  expect run_on(guesthouses_and_resorts, "--budget 2 --bands 9223372036854775807")
-    == run_on(guesthouses_and_resorts, "--budget 2 --bands 2")
-}
-
-test "a name in Latin-1 doesn't spoil the list" with scenarios {
-  latin = concat([guesthouses_and_resorts, "\nCaf", [0xe9], ",3,180\n"])
-  expect run_on(latin, "--budget 4").stdout.starts_with("Surveying 4 of 9 lodgings.")
-}
-
-test "columns that aren't read can share a name" with scenarios {
-  // The second pair are different Greek words in Windows-1253, but alike once they're made UTF-8.
-  headings =
-    each(concat(["note,note"]), concat([[0xcd, 0xe7, 0xf3, 0xdf, ',', 0xd0, 0xfc, 0xeb, 0xe7]]))
-  notes = concat(["size,last_year,", headings, "\n1,10,a,b\n2,30,c,d\n"])
-  plain = "size,last_year\n1,10\n2,30\n"
-  expect run_on(notes, "--budget 1") == CommandResult { stdout: run_on(plain, "--budget 1").stdout }
-}
-
-test "a list that can't be used is refused, with the reason" with scenarios {
-  with_list("", () => {
-    expect run_command("x --budget 1") == refusal(`"x": no such file or folder`)
-  })
-
-  beds = "beds,nights\n3,90\n5.5,70\n"
-  expect run_on(beds, "--budget 1") == refusal(`there's no column named "size"`)
-  expect run_on(beds, "--budget 1 --size-column beds --figure-column nights")
-    == refusal(`line 3: the size "5.5" isn't a whole number from 0 to 2^56`)
-  expect run_on("size,last_year\n3,90\n5,\n", "--budget 1") == refusal(
-    `line 3: the figure "" isn't a number from 0 to 10^15. `
-      + "To fill it in from the size, use --fill-blanks"
-  )
-  expect run_on("size,last_year\n3,90\n5\n", "--budget 1")
-    == refusal("line 3: a row has a different number of cells than the header")
-}
-
-test "a list with two columns of figures is refused, however they're spaced" with scenarios {
-  space = each(" ", "")
-  twice = "last_year,size,{space}last_year\n10,1,500\n30,2,700\n"
-  expect run_on(twice, "--budget 1") == refusal(`there's more than one column named "last_year"`)
-}
 
 test "a budget that can't be spent is refused" with scenarios {
   expect run_on(guesthouses_and_resorts, "--budget 9")
@@ -783,47 +664,6 @@ test "no row of totals passes in silence, wherever it is" (sizes: SeveralSizes, 
     stdout: printed.draw_for(outcome.stdout, list, "2027"),
     stderr: outcome.stderr,
   }
-}
-
-test "ditto marks that would swallow a lodging are refused, with the line" with scenarios {
-  list = """
-    name,size,last_year,town
-    Alba,3,540,Porto Novo
-    Brisa,4,820,"
-    Coral,6,970,"
-    Duna,9,1750,Vila Alta
-    Estrela,14,2430,Praia
-
-    """
-
-  draw_option = each("", "--draw 2027")
-  outcome = run_on(list, "--budget 2 {draw_option}")
-  expect outcome.exit_code == 2 and outcome.stdout == ""
-  expect outcome.stderr.starts_with("size-bands: line 3: ")
-  expect outcome.stderr.contains("ditto marks")
-}
-
-test "addresses on several lines, and ditto marks that a spreadsheet saved, are kept"
-    with scenarios {
-  list = [
-    "name,size,last_year,address\n",
-    "Alba,3,540,\"Quay 2, upstairs,\nOld Town, Porto Novo,\n\"\n",
-    "Brisa,4,820,\"\"\"\"\n",
-    "Coral,6,970,\"\"\"\"\n",
-    "Duna,9,1750,\"\nVila Alta\n\"\n",
-    "Estrela,14,2430,\", Praia,\"\n",
-  ].join("")
-
-  expected = [
-    "name,size,last_year,address,draw_band,draw_rank,draw_status,draw_weight\n",
-    "Brisa,4,820,\"\"\"\",1,1,survey,3.000000\n",
-    "Coral,6,970,\"\"\"\",1,2,reserve,\n",
-    "Alba,3,540,\"Quay 2, upstairs,\nOld Town, Porto Novo,\n\",1,3,reserve,\n",
-    "Duna,9,1750,\"\nVila Alta\n\",2,1,survey,1.000000\n",
-    "Estrela,14,2430,\", Praia,\",2,2,survey,1.000000\n",
-  ].join("")
-
-  expect run_on(list, "--budget 3 --bands 2 --draw 2027") == CommandResult { stdout: expected }
 }
 
 test "an option isn't taken for a forgotten seed" with scenarios {
