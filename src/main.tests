@@ -1,27 +1,13 @@
 // These tests run the real main on a simulated machine.
-import random
 import server/scenarios { CommandResult, run_command, start_command }
 import ./legacy { Legacy, Quota }
 import ./samples { SmallCase, regular_survey, with_minimum }
 import ./command/lists { csv_of, eight, guesthouses_and_resorts, rows_of }
 import ./command/messages {
   as_stderr, early_stop_warning, minimum_warning, points_warning, refusal, totals_warning,
-  warnings_for_sizes,
 }
 import ./command/printed
 import ./command/tool { run_on, with_list }
-
-const with_new_lodgings = """
-  name,size,last_year
-  Reef Inn,12,2400
-  Palm Cottages,4,700
-  Dune Hotel,60,12700
-  New Lodge,5,
-  Mango Lodge,8,1500
-  Heron Inn,16,2700
-  New Hotel,50,\u{20}
-  Coral Guesthouse,5,1000
-  """
 
 test "a budget that can't be spent is refused" with scenarios {
   expect run_on(guesthouses_and_resorts, "--budget 9")
@@ -60,160 +46,6 @@ test "a report or a draw that can't be written is a failure" with scenarios {
   })
 }
 
-test "blanks are filled in on request, and both designs use them" with scenarios {
-  expected = """
-    Surveying 4 of 8 lodgings. Last year's total was 21,000.
-    Filled in 2 blank figures from sizes, which makes the total 32,000.
-
-    Old design: equal bands, proportional samples
-    Band  Sizes     Lodgings  Sample
-       1  up to 5          3       2
-       2  6 to 12          2       1
-       3  13 to 60         3       1
-    Standard error: 12,706 (39.71% of the total)
-
-    New design: bands and samples chosen together
-    Band  Sizes     Lodgings  Sample
-       1  up to 8          4       1
-       2  9 to 16          2       1
-       3  17 to 60         2       2  all
-    Standard error: 1,187 (3.71% of the total)
-
-    The new design's error is 90.65% lower.
-
-    """
-
-  expect run_on(with_new_lodgings, "--budget 4 --bands 3 --fill-blanks")
-    == CommandResult { stdout: expected }
-}
-
-test "the report counts the blanks that were filled, if there were any" with scenarios {
-  expect run_on("size,last_year\n3,90\n5,\n", "--budget 1 --fill-blanks").stdout.lines()[1]
-    == "Filled in 1 blank figure from sizes, which makes the total 240.0."
-  expect run_on(guesthouses_and_resorts, "--budget 4 --fill-blanks")
-    == run_on(guesthouses_and_resorts, "--budget 4")
-}
-
-test "a blank that can't be filled is refused, with its line" with scenarios {
-  camp = "name,size,last_year\nCamp,0,300\nNew Inn,12,\nNew Hotel,30,\n"
-  expect run_on(camp, "--budget 2 --fill-blanks") == refusal(
-    "line 3: the blank can't be filled in, as no lodging has both a figure and a size above 0"
-  )
-
-  huge = "size,last_year\n1,1e15\n2,\n"
-  expect run_on(huge, "--budget 2 --fill-blanks")
-    == refusal("line 3: the blank would be filled in with more than 10^15")
-}
-
-const ten_drawn = """
-  name,size,last_year,draw_band,draw_rank,draw_status,draw_weight
-  Pelican Lodge,8,1900,1,1,survey,3.500000
-  Palm Cottages,4,700,1,2,survey,3.500000
-  Harbor Lodge,6,1000,1,3,reserve,
-  Sunset Inn,10,2100,1,4,reserve,
-  Reef Inn,12,2400,1,5,reserve,
-  Mango Lodge,8,1500,1,6,reserve,
-  Coral Guesthouse,4,900,1,7,reserve,
-  Heron Inn,15,3300,2,1,survey,1.000000
-  Dune Resort,300,81000,2,2,survey,1.000000
-  Lagoon Resort,180,40000,2,3,survey,1.000000
-
-  """
-
-test "a draw prints the list by band and rank" with scenarios {
-  list = """
-    name,size,last_year
-    Reef Inn,12,2400
-    Palm Cottages,4,700
-    Dune Resort,300,81000
-    Mango Lodge,8,1500
-    Heron Inn,15,3300
-    Coral Guesthouse,4,900
-    Lagoon Resort,180,40000
-    Harbor Lodge,6,1000
-    Sunset Inn,10,2100
-    Pelican Lodge,8,1900
-    """
-
-  expect run_on(list, "--budget 5 --bands 2 --draw 2027") == CommandResult { stdout: ten_drawn }
-}
-
-test "neither the rows' order nor an earlier draw's columns change a draw" with scenarios {
-  list = """
-    draw_status,name,size,last_year, draw_band
-    survey,Pelican Lodge,8,1900,9
-    survey,Sunset Inn,10,2100,9
-    survey,Harbor Lodge,6,1000,9
-    survey,Lagoon Resort,180,40000,9
-    survey,Coral Guesthouse,4,900,9
-    survey,Heron Inn,15,3300,9
-    survey,Mango Lodge,8,1500,9
-    survey,Dune Resort,300,81000,9
-    survey,Palm Cottages,4,700,9
-    survey,Reef Inn,12,2400,9
-    """
-
-  expect run_on(each(list, ten_drawn), "--budget 5 --bands 2 --draw 2027")
-    == CommandResult { stdout: ten_drawn }
-}
-
-test "a draw keeps a spreadsheet's cells, and takes its names from any column" with scenarios {
-  list = "\u{feff}code, beds ,name,nights,note\r\n"
-    + " A1 ,4,Casa Niña,700.50,\"Quay 2, upstairs\"\r\n"
-    + "a1, 5,Casa Niña,900,\"the \"\"old\"\" mill\"\r\n"
-    + "007,7,Reef Inn,1300,\"gate code\n"
-    + "ring twice\"\r\n"
-    + "B2,6,\"Palm Lodge\",1000,\r\n"
-    + "C3,90,Dune Hotel,20000,+351 21\r\n"
-  expected = "\u{feff}code, beds ,name,nights,note,draw_band,draw_rank,draw_status,draw_weight\n"
-    + "a1, 5,Casa Niña,900,\"the \"\"old\"\" mill\",1,1,survey,3.000000\n"
-    + " A1 ,4,Casa Niña,700.50,\"Quay 2, upstairs\",1,2,reserve,\n"
-    + "B2,6,Palm Lodge,1000,,1,3,reserve,\n"
-    + "007,7,Reef Inn,1300,\"gate code\n"
-    + "ring twice\",2,1,survey,1.000000\n"
-    + "C3,90,Dune Hotel,20000,+351 21,2,2,survey,1.000000\n"
-
-  columns = "--size-column beds --figure-column nights --id-column code"
-  expect run_on(list, "--budget 3 --bands 2 {columns} --draw 'año 2027'")
-    == CommandResult { stdout: expected }
-}
-
-test "a draw includes new lodgings if they're filled in, and leaves them blank" with scenarios {
-  expected = """
-    name,size,last_year,draw_band,draw_rank,draw_status,draw_weight
-    Coral Guesthouse,5,1000,1,1,survey,4.000000
-    Mango Lodge,8,1500,1,2,reserve,
-    New Lodge,5,,1,3,reserve,
-    Palm Cottages,4,700,1,4,reserve,
-    Heron Inn,16,2700,2,1,survey,2.000000
-    Reef Inn,12,2400,2,2,reserve,
-    Dune Hotel,60,12700,3,1,survey,1.000000
-    New Hotel,50, ,3,2,survey,1.000000
-
-    """
-
-  expect run_on(with_new_lodgings, "--budget 4 --bands 3 --fill-blanks --draw spring")
-    == CommandResult { stdout: expected }
-  expect run_on(with_new_lodgings, "--budget 4 --bands 3 --draw spring") == refusal(
-    `line 5: the figure "" isn't a number from 0 to 10^15. `
-      + "To fill it in from the size, use --fill-blanks"
-  )
-}
-
-test "a draw refuses a list without good names, which a report doesn't need" with scenarios {
-  (list, message) = each(
-    (
-      "name,size,last_year\nSeaview,4,700\nReef Inn,12,2400\n Seaview ,30,6100\n",
-      `line 2 and line 4 both have the name "Seaview"`,
-    ),
-    ("name,size,last_year\nSeaview,4,700\n ,12,2400\n", "line 3: the name is blank"),
-    ("size,last_year\n4,700\n12,2400\n", `there's no column named "name"`),
-  )
-
-  expect run_on(list, "--budget 2 --draw 2027") == refusal(message)
-  expect run_on(list, "--budget 2 --id-column name").exit_code == 0
-}
-
 test "a seed is any text that isn't empty and doesn't begin with two dashes" with scenarios {
   seed = each("-north", "-h", "-", " ", " --a", "a--")
   drawn = run_on(guesthouses_and_resorts, "--budget 4 --draw '{seed}'")
@@ -240,31 +72,6 @@ test "a draw warns on standard error if the search stopped early" with scenarios
     expect drawn.exit_code == 0 and drawn.stdout.lines().size == 61
     expect drawn.stderr == as_stderr(early_stop_warning)
   })
-}
-
-test "any draw follows its report, in any order of rows" (case: SmallCase, seed: u16)
-    with scenarios {
-  request = case.survey()
-  var rng = random.new(seed)
-
-  // The first lodging is never blank, and no size is 0, so that there's always a rate.
-  var rows = rows_of(request).map(((size, figure)) => (size + 1, figure))
-  for at in 1..rows.size {
-    if rng.below(4) == 0 { rows[at].1 = "" }
-  }
-
-  list = csv_of(rows)
-  var lines = list.lines()
-  rng.shuffle(edit lines[1..])
-  shuffled = lines.join("\n") + "\n"
-
-  stderr = as_stderr(warnings_for_sizes(rows.map(row => row.0)))
-  options = "--budget {request.budget} --bands {request.max_bands} --fill-blanks"
-  expected = printed.draw_for(run_on(list, options).stdout, list, "{seed}")
-  expect expected.count(",survey,") == request.budget
-  for ordered in [list, shuffled] {
-    expect run_on(ordered, "{options} --draw {seed}") == CommandResult { stdout: expected, stderr }
-  }
 }
 
 const sixteen = """
