@@ -25,6 +25,26 @@ pub const eight = """
   Horizonte,720,205300
   """
 
+pub const sixteen = """
+  name,size,last_year
+  Alba,2,310
+  Brisa,2,420
+  Coral,3,500
+  Duna,4,760
+  Estrela,4,690
+  Farol,6,1150
+  Gaivota,8,1320
+  Horizonte,9,1900
+  Ilha,12,2250
+  Jardim,15,3300
+  Lagoa,20,3700
+  Mirante,28,6100
+  Norte,45,8200
+  Oasis,60,13900
+  Palma,140,30500
+  Quinta,420,98000
+  """
+
 // Writes a list from each lodging's size and the cell that has its figure. The names all differ.
 pub fn csv_of(rows: [(Int, Text)]) -> Text {
   var list = "name,size,last_year\n"
