@@ -87,6 +87,7 @@ test "a draw refuses a list without good names, which a report doesn't need" wit
       `line 2 and line 4 both have the name "Seaview"`,
     ),
     ("name,size,last_year\nSeaview,4,700\n ,12,2400\n", "line 3: the name is blank"),
+    ("name,size,last_year\nAlba,3,540\n  ,4,820\nCoral,9,1750\n", "line 3: the name is blank"),
     ("size,last_year\n4,700\n12,2400\n", `there's no column named "name"`),
   )
 

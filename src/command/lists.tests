@@ -13,6 +13,16 @@ pub const guesthouses_and_resorts = """
   Horizon,450,61000
   """
 
+pub const six = """
+  name,size,last_year
+  Alba,3,540
+  Brisa,4,820
+  Coral,6,970
+  Duna,9,1750
+  Estrela,14,2430
+  Farol,40,8160
+  """
+
 pub const eight = """
   name,size,last_year
   Alba,3,540

@@ -187,6 +187,29 @@ test "the minimum can be the whole budget" with scenarios {
     == CommandResult { stdout: expected }
 }
 
+test "an old design that misses the minimum loses a tie, even with no error" with scenarios {
+  list = "name,size,last_year\nAlba,2,700\nBrisa,3,700\nCoral,5,700\nDuna,8,700\n"
+  expected = """
+    Surveying 2 of 4 lodgings. Last year's total was 2,800.
+
+    Old design: equal bands, proportional samples
+    Band  Sizes    Lodgings  Sample
+       1  up to 3         2       1
+       2  4 to 8          2       1
+    Standard error: 0 (0.00% of the total)
+
+    New design: bands and samples chosen together
+    Band  Sizes    Lodgings  Sample
+       1  up to 8         4       2
+    Standard error: 0 (0.00% of the total)
+
+    The new design's error is 0.00% lower.
+
+    """
+
+  expect run_on(list, "--budget 2 --bands 2 --min-sample 2") == CommandResult { stdout: expected }
+}
+
 // Only one band could meet the minimum, and it would mix the guesthouses with the resorts.
 test "an old design that beats all that meet the minimum stands, with a warning" with scenarios {
   list = "name,size,last_year\nA,2,100\nB,3,110\nC,4,120\nD,200,9000\nE,210,9010\nF,220,9020\n"

@@ -1,12 +1,13 @@
 // Which options are accepted, and which are refused.
 import server/scenarios
-import ./lists { eight, guesthouses_and_resorts, sixteen }
+import ./lists { eight, guesthouses_and_resorts, six, sixteen }
 import ./messages { forgotten_seed, refusal }
 import ./tool { run_on }
 
 test "a budget that can't be spent is refused" with scenarios {
   expect run_on(guesthouses_and_resorts, "--budget 9")
     == refusal("the budget is 9, but the list has 8 lodgings")
+  expect run_on(six, "--budget 7") == refusal("the budget is 7, but the list has 6 lodgings")
   expect run_on("size,last_year\n", "--budget 1")
     == refusal("the budget is 1, but the list has 0 lodgings")
   expect run_on(guesthouses_and_resorts, "--budget 0").exit_code == 2

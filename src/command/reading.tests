@@ -37,7 +37,11 @@ test "a list that can't be used is refused, with the reason" with scenarios {
 
 test "a list with two columns of figures is refused, however they're spaced" with scenarios {
   space = each(" ", "")
-  twice = "last_year,size,{space}last_year\n10,1,500\n30,2,700\n"
+  twice = each(
+    "last_year,size,{space}last_year\n10,1,500\n30,2,700\n",
+    "name,size,last_year,{space}last_year\nAlba,3,540,510\nBrisa,4,820,790\n",
+  )
+
   expect run_on(twice, "--budget 1") == refusal(`there's more than one column named "last_year"`)
 }
 

@@ -1,7 +1,7 @@
 // What a report shows.
 import server/scenarios { CommandResult }
 import ../samples { SmallCase }
-import ./lists { csv_of, guesthouses_and_resorts, rows_of }
+import ./lists { csv_of, guesthouses_and_resorts, rows_of, six }
 import ./messages { as_stderr, warnings_for_sizes }
 import ./printed
 import ./tool { run_on }
@@ -81,6 +81,55 @@ test "if everyone is surveyed, there's no error and nothing to improve" with sce
     "Standard error: 0 (0.00% of the total)\n\n"
       + "The search found nothing better, so the old design stands.\n"
   )
+}
+
+test "a budget for the whole list keeps the old bands, each surveyed in full" with scenarios {
+  expected = """
+    Surveying 6 of 6 lodgings. Last year's total was 14,670.
+
+    Old design: equal bands, proportional samples
+    Band  Sizes     Lodgings  Sample
+       1  up to 4          2       2  all
+       2  5 to 9           2       2  all
+       3  10 to 40         2       2  all
+    Standard error: 0 (0.00% of the total)
+
+    New design: bands and samples chosen together
+    Band  Sizes     Lodgings  Sample
+       1  up to 4          2       2  all
+       2  5 to 9           2       2  all
+       3  10 to 40         2       2  all
+    Standard error: 0 (0.00% of the total)
+
+    The search found nothing better, so the old design stands.
+
+    """
+
+  expect run_on(six, "--budget 6 --bands 3") == CommandResult { stdout: expected }
+}
+
+test "figures that are all 0 give an error with no share of the total" with scenarios {
+  list = "name,size,last_year\nAlba,0,0\nBrisa,4,0\nCoral,4,0\nDuna,9,0\n"
+  expected = """
+    Surveying 2 of 4 lodgings. Last year's total was 0.
+
+    Old design: equal bands, proportional samples
+    Band  Sizes    Lodgings  Sample
+       1  up to 4         3       1
+       2  5 to 9          1       1  all
+    Standard error: 0
+
+    New design: bands and samples chosen together
+    Band  Sizes    Lodgings  Sample
+       1  up to 4         3       1
+       2  5 to 9          1       1  all
+    Standard error: 0
+
+    The search found nothing better, so the old design stands.
+
+    """
+
+  expect run_on(list, "--budget 2 --bands 2") == CommandResult { stdout: expected }
 }
 
 test "a budget below the number of bands gives fewer bands" with scenarios {

@@ -177,6 +177,56 @@ test "all three warnings come in order, and change nothing else" with scenarios 
     == CommandResult { stdout: printed.draw_for(plain, list, "2027"), stderr }
 }
 
+test "a report ends with all three warnings, and a draw has none in its output" with scenarios {
+  list = """
+    name,size,last_year
+    Alba,2,1.150
+    Brisa,3,1.210
+    Coral,5,1.340
+    Duna,80,9.020
+    Estrela,85,9.100
+    Farol,175,9.270
+
+    """
+
+  report = """
+    Surveying 2 of 6 lodgings. Last year's total was 31.09.
+
+    Old design: equal bands, proportional samples
+    Band  Sizes     Lodgings  Sample
+       1  up to 5          3       1
+       2  6 to 175         3       1
+    Standard error: 0.3929 (1.26% of the total)
+
+    New design: bands and samples chosen together
+    Band  Sizes     Lodgings  Sample
+       1  up to 5          3       1
+       2  6 to 175         3       1
+    Standard error: 0.3929 (1.26% of the total)
+
+    The search found nothing better, so the old design stands.
+
+    """
+
+  drawn = """
+    name,size,last_year,draw_band,draw_rank,draw_status,draw_weight
+    Brisa,3,1.210,1,1,survey,3.000000
+    Coral,5,1.340,1,2,reserve,
+    Alba,2,1.150,1,3,reserve,
+    Duna,80,9.020,2,1,survey,3.000000
+    Estrela,85,9.100,2,2,reserve,
+    Farol,175,9.270,2,3,reserve,
+
+    """
+
+  warnings = points_warning + totals_warning(175) + minimum_warning
+  stderr = as_stderr(warnings)
+  expect run_on(list, "--budget 2 --bands 2 --min-sample 2")
+    == CommandResult { stdout: report + warnings, stderr }
+  expect run_on(list, "--budget 2 --bands 2 --min-sample 2 --draw 2027")
+    == CommandResult { stdout: drawn, stderr }
+}
+
 test "a list that's refused gets no warnings" with scenarios {
   expect run_on("{eight_with_points}\nAlba,1106,292.060", "--budget 4 --draw 2027")
     == refusal(`line 2 and line 10 both have the name "Alba"`)
