@@ -1,5 +1,6 @@
 // Reads the list of lodgings from CSV.
 import csv
+import ./columns { ColumnError, Columns, find_column }
 
 // Last year's figure, such as guest nights or takings. The upper limit keeps whole figures exact,
 // and their squares far from overflowing. -0 is left out, so that figures which tie in a sort are
@@ -20,20 +21,13 @@ type Spelling = blank | short | grouped | other
 // A lodging as the list gives it, with no figure if that's blank.
 data Row { line: Size, size: Size, figure: Figure?, spelling: Spelling }
 
-// The headings of the two columns that are read. Any other column is ignored.
-pub data Columns { size: Str, figure: Str }
-
 pub type ListError =
   | not_csv(csv.ParseError)
   | ditto_marks(line: Int)
-  | missing_column(Text)
-  | repeated_column(Text)
   | bad_size(line: Int, cell: Text)
   | bad_figure(line: Int, cell: Text)
   | no_rate(line: Int)
   | filled_too_large(line: Int)
-  | blank_name(line: Int)
-  | repeated_name(first_line: Int, line: Int, name: Text)
 
 pub fn ListError.message(self) -> Text {
   match self {
@@ -41,8 +35,6 @@ pub fn ListError.message(self) -> Text {
     :ditto_marks(line) =>
       "line {line}: ditto marks (\") seem to have joined several rows into one. "
         + "Write out what they stand for"
-    :missing_column(heading) => "there's no column named \"{heading}\""
-    :repeated_column(heading) => "there's more than one column named \"{heading}\""
     :bad_size(line, cell) => "line {line}: the size \"{cell}\" isn't a whole number from 0 to 2^56"
     :bad_figure(line, cell) => {
       hint = if is_blank(cell) { ". To fill it in from the size, use --fill-blanks" } else { "" }
@@ -50,9 +42,6 @@ pub fn ListError.message(self) -> Text {
     }
     :no_rate(line) => "line {line}: the blank can't be filled in, as no lodging has both a figure and a size above 0"
     :filled_too_large(line) => "line {line}: the blank would be filled in with more than 10^15"
-    :blank_name(line) => "line {line}: the name is blank"
-    :repeated_name(first_line, line, name) =>
-      "line {first_line} and line {line} both have the name \"{name}\""
   }
 }
 
@@ -73,7 +62,7 @@ pub fn parse(text: Str, columns: Columns, fill_blanks: Bool = false) -> Listing 
 
   // A named reader would refuse any repeated heading, even of columns that aren't read.
   var reader = csv.reader(text, ',')
-  if not next_row(edit reader) { fail ListError.missing_column(columns.size) }
+  if not next_row(edit reader) { fail ColumnError.missing_column(columns.size) }
 
   size_at = find_column(reader.row, columns.size)
   figure_at = find_column(reader.row, columns.figure)
@@ -180,24 +169,6 @@ fn filled(rows: [Row]) -> List<Lodging> {
 
 // Adds in rising order, since the order of a sum affects its rounding.
 pub fn total(figures: [Figure]) -> F64 { figures.sorted().sum(figure => F64(figure)) }
-
-// Spaces around a name don't count.
-pub fn find_column(headings: [Text], wanted: Str) -> Size {
-  // The column has that name, and no other one does.
-  claim if succeeds {
-    result < headings.size
-      and every at, heading in headings { (heading.trim() == wanted.trim()) == (at == result) }
-  }
-
-  name = wanted.trim()
-  found = headings.find_where(heading => heading.trim() == name)
-    else fail ListError.missing_column(wanted)
-  if headings.find_last_where(heading => heading.trim() == name) != found {
-    fail ListError.repeated_column(wanted)
-  }
-
-  found
-}
 
 fn is_blank(cell: Str) -> Bool { cell.trim().is_empty() }
 

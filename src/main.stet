@@ -4,12 +4,13 @@ import cli
 import glue
 import io
 import system
+import ./columns { ColumnError, Columns }
 import ./comparison { Comparison }
 import ./design
 import ./draw
-import ./lodgings { Columns }
+import ./lodgings { ListError }
 import ./report
-import ./roster { Roster }
+import ./roster { NameError, Roster }
 import ./survey { Count, Survey }
 import ./warning { Warning }
 
@@ -146,7 +147,10 @@ fn read_survey(bytes: [u8], options: Options) -> (Survey, Bool) {
   text = bytes.utf8_lossy()
   columns = Columns { size: options.size_column, figure: options.figure_column }
   listing = lodgings.parse(text, columns, options.fill_blanks) catch e {
-    fail Failure.bad_input(e.message())
+    fail Failure.bad_input(match e {
+      ColumnError(error) => error.message()
+      ListError(error) => error.message()
+    })
   }
 
   count = listing.lodgings.size
@@ -156,6 +160,15 @@ fn read_survey(bytes: [u8], options: Options) -> (Survey, Bool) {
     )
 
   (request, listing.may_mark_thousands)
+}
+
+fn read_roster(bytes: [u8], options: Options, request: Survey) -> Roster {
+  Roster.parse(bytes, options.id_column, request.lodgings) catch e {
+    fail Failure.bad_input(match e {
+      ColumnError(error) => error.message()
+      NameError(error) => error.message()
+    })
+  }
 }
 
 fn compare(request: Survey) -> Comparison {
@@ -205,10 +218,7 @@ fn run(options: Options) {
   (request, may_mark_thousands) = read_survey(bytes, options)
   if options.draw is some(seed) {
     // The names are checked first, since the search can be slow.
-    roster = Roster.parse(bytes, options.id_column, request.lodgings) catch e {
-      fail Failure.bad_input(e.message())
-    }
-
+    roster = read_roster(bytes, options, request)
     designs = compare(request)
     print_warnings(warning.all_for(request, may_mark_thousands, designs.new_design))
     proof draw.design_can_be_drawn(roster.entries, designs.new_design.bands, request)

@@ -1,7 +1,8 @@
 // The list as a draw needs it: each lodging's name, and its cells with their exact bytes.
 import csv
 import system
-import ./lodgings { ListError, Lodging }
+import ./columns { find_column }
+import ./lodgings { Lodging }
 
 // The columns that a draw adds. Any that the list has already are from an earlier draw.
 pub const draw_headings: List<Text> = ["draw_band", "draw_rank", "draw_status", "draw_weight"]
@@ -11,6 +12,16 @@ pub data Entry { size: Size, name: List<u8>, cells: List<u8> }
 
 // `headings` is written as an entry's cells are, after the list's byte order mark if it had one.
 pub data Roster { headings: List<u8>, entries: List<Entry> }
+
+pub type NameError = blank_name(line: Int) | repeated_name(first_line: Int, line: Int, name: Text)
+
+pub fn NameError.message(self) -> Text {
+  match self {
+    :blank_name(line) => "line {line}: the name is blank"
+    :repeated_name(first_line, line, name) =>
+      "line {first_line} and line {line} both have the name \"{name}\""
+  }
+}
 
 // There's an entry for each lodging, with its size.
 pub spec fn matches_lodgings(entries: [Entry], listed: [Lodging]) -> Bool {
@@ -32,22 +43,22 @@ pub fn Roster.parse(bytes: [u8], id_column: Str, listed: [Lodging]) -> Roster {
   // The CSV reader needs UTF-8. This escapes any other bytes, and `raw_name_bytes` restores them.
   text = system.decode_file_name(bytes)
   var reader = csv.reader(text, ',')
-  header = next_row(edit reader)
+  header = reread_row(edit reader)
 
   // These are the headings that the other two columns were found among.
   names = header.map(heading => heading.utf8_lossy())
-  name_at = lodgings.find_column(names, id_column)
+  name_at = find_column(names, id_column)
   is_kept = names.map(name => not draw_headings.has(name.trim()))
 
   var entries = List<Entry>(), lines = Map<List<u8>, Size>()
   for lodging in listed {
     invariant every entry in entries { lines.has(entry.name) }
 
-    row = next_row(edit reader)
+    row = reread_row(edit reader)
     name = row[name_at].trim_chars(name_padding)
-    if name.is_empty() { fail ListError.blank_name(reader.line) }
+    if name.is_empty() { fail NameError.blank_name(reader.line) }
     if lines.get(name) is some(first_line) {
-      fail ListError.repeated_name(first_line, reader.line, system.decode_file_name(name))
+      fail NameError.repeated_name(first_line, reader.line, system.decode_file_name(name))
     }
 
     lines[name] = reader.line
@@ -63,9 +74,14 @@ pub fn Roster.parse(bytes: [u8], id_column: Str, listed: [Lodging]) -> Roster {
   Roster { headings, entries }
 }
 
-fn next_row(edit reader: csv.Reader) -> List<List<u8>> {
+// Returns the next row's cells with their exact bytes. The first reading refused any row that's
+// bad.
+fn reread_row(edit reader: csv.Reader) -> List<List<u8>> {
   has_row = reader.next() catch _ { false }
-  if not has_row { panic("this row has been read once already") }
+  if not has_row {
+    panic("the list's second reading can't find a row that its first one did")
+  }
+
   reader.row.map(cell => system.raw_name_bytes(cell))
 }
 

@@ -1,4 +1,4 @@
-import ./lodgings { Columns }
+import ./columns { Columns }
 
 fn read_roster(bytes: [u8], id_column: Str = "name") -> Roster {
   listing = lodgings.parse(bytes.utf8_lossy(), Columns { size: "size", figure: "last_year" })
