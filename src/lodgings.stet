@@ -1,6 +1,8 @@
 // Reads the list of lodgings from CSV.
 import csv
 import ./columns { ColumnError, Columns, find_column }
+import ./ditto_marks { is_between_ditto_marks }
+import ./spelling { Spelling, is_blank, may_mark_thousands }
 
 // Last year's figure, such as guest nights or takings. The upper limit keeps whole figures exact,
 // and their squares far from overflowing. -0 is left out, so that figures which tie in a sort are
@@ -13,10 +15,6 @@ pub data Lodging { size: Size, figure: Figure, is_filled: Bool = false }
 // `may_mark_thousands` is true if the figures' points may not be the decimal points that they were
 // read as.
 pub data Listing { lodgings: List<Lodging>, may_mark_thousands: Bool }
-
-// How a figure is written. `grouped` could be a whole number with a point between its thousands,
-// such as 1.200, and `short` is one with too few digits to need a point.
-type Spelling = blank | short | grouped | other
 
 // A lodging as the list gives it, with no figure if that's blank.
 data Row { line: Size, size: Size, figure: Figure?, spelling: Spelling }
@@ -68,7 +66,10 @@ pub fn parse(text: Str, columns: Columns, fill_blanks: Bool = false) -> Listing 
   figure_at = find_column(reader.row, columns.figure)
   width = reader.row.size
   rows = read_rows(edit reader, width, size_at, figure_at, fill_blanks)
-  Listing { lodgings: filled(rows), may_mark_thousands: may_mark_thousands(rows) }
+  Listing {
+    lodgings: filled(rows),
+    may_mark_thousands: may_mark_thousands(rows.map(row => row.spelling)),
+  }
 }
 
 fn read_rows(
@@ -104,7 +105,7 @@ fn read_rows(
       fail ListError.bad_figure(reader.line, figure_cell)
     }
 
-    rows.push(Row { line: reader.line, size, figure, spelling: spelling_of(figure_cell) })
+    rows.push(Row { line: reader.line, size, figure, spelling: Spelling.of(figure_cell) })
   }
 
   rows
@@ -118,27 +119,6 @@ fn next_row(edit reader: csv.Reader) -> Bool {
   }
 
   has_row
-}
-
-// CSV takes two ditto marks (") for the quotes around one cell. Each was a whole cell as it was
-// typed, so what lies between them begins and ends with a separator.
-fn is_between_ditto_marks(cell: [u8]) -> Bool {
-  cell.first() is some(',' | '\r' | '\n')
-    and cell.last() is some(',' | '\r' | '\n')
-    and cell.has(',')
-    and (cell.has('\r') or cell.has('\n'))
-}
-
-// A single figure such as 0.540, 1.5 or 1200 shows that the list's points are decimal ones.
-fn may_mark_thousands(rows: [Row]) -> Bool {
-  rows.any(row => row.spelling is :grouped) and rows.all(row => row.spelling is not :other)
-}
-
-// That depends on how the figures are written, and not on their order or their lines.
-pub proof fn order_is_ignored(one: [Row], other: [Row]) {
-  require is_permutation(one.map(row => row.spelling), other.map(row => row.spelling))
-
-  claim may_mark_thousands(one) == may_mark_thousands(other)
 }
 
 // Each row is one lodging, with its own size, and with its own figure unless that was blank.
@@ -169,26 +149,6 @@ fn filled(rows: [Row]) -> List<Lodging> {
 
 // Adds in rising order, since the order of a sum affects its rounding.
 pub fn total(figures: [Figure]) -> F64 { figures.sorted().sum(figure => F64(figure)) }
-
-fn is_blank(cell: Str) -> Bool { cell.trim().is_empty() }
-
-fn spelling_of(cell: Str) -> Spelling {
-  if is_blank(cell) { return :blank }
-
-  (whole, decimals) = cell.trim().cut('.')
-  if not is_digit_group(whole) { return :other }
-
-  rest = decimals else return :short
-  if not whole.starts_with("0") and rest.size == 3 and is_digit_group(rest) {
-    :grouped
-  } else {
-    :other
-  }
-}
-
-fn is_digit_group(text: Str) -> Bool {
-  1 <= text.size <= 3 and text.bytes.all(byte => byte.is_digit())
-}
 
 fn parse_size(cell: Str) -> Size? { Size.of(try cell.trim().to_int()) }
 

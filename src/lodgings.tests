@@ -1,6 +1,4 @@
-fn read_list(text: Str) -> List<Lodging> {
-  parse(text, Columns { size: "size", figure: "last_year" }).lodgings
-}
+import ./samples { read_list, read_listing }
 
 test "the columns are found by name, and the others are ignored" {
   text = "\u{feff}last_year,name, size\r\n310.5,\"Sea, Sun\", 4 \r\n\r\n0,Camp,0\r\n"
@@ -90,8 +88,7 @@ test "a long row isn't read from the wrong columns" {
 }
 
 fn filled_figures(rows: Str) -> List<F64> {
-  columns = Columns { size: "size", figure: "last_year" }
-  parse("size,last_year\n{rows}", columns, fill_blanks: true).lodgings
+  read_listing("size,last_year\n{rows}", fill_blanks: true).lodgings
     .map(lodging => F64(lodging.figure))
 }
 
@@ -128,83 +125,4 @@ test "sizes can add up to more than an Int holds" {
 test "the order of the list doesn't change a filled figure" {
   expect filled_figures("1,\n1,0.1\n0,0.2\n0,0.3")[0]
     == filled_figures("1,\n0,0.3\n0,0.2\n1,0.1")[0]
-}
-
-fn figures_may_mark_thousands(figures: [Str]) -> Bool {
-  text = "size,last_year\n" + figures.map(figure => "1,{figure}\n").join("")
-  parse(text, Columns { size: "size", figure: "last_year" }, fill_blanks: true).may_mark_thousands
-}
-
-test "a point may mark thousands if it has one to three digits before it, and three after" {
-  figure = each("1.200", "1.000", "72.090", "999.999", " 1.200\t")
-  expect figures_may_mark_thousands([figure])
-}
-
-test "a blank or a figure of up to three digits leaves the question open" {
-  figure = each("", " \t", "0", "7", "007", "999", " 540 ")
-  expect figures_may_mark_thousands([figure, "1.200"])
-  expect figures_may_mark_thousands(["1.200", figure])
-  expect not figures_may_mark_thousands([figure, "5"])
-}
-
-test "any other figure shows that the points are decimal ones, wherever it is" {
-  figure = each(
-    "1200",
-    "0540",
-    "0.540",
-    "01.200",
-    "1.20",
-    "1.2000",
-    "1200.000",
-    "1.",
-    ".200",
-    "+5",
-    "-0",
-    "+1.200",
-    "1e3",
-    "1.2e3",
-    "1.200e0",
-  )
-
-  expect not figures_may_mark_thousands([figure])
-  expect not figures_may_mark_thousands([figure, "1.200"])
-  expect not figures_may_mark_thousands(["1.200", figure])
-}
-
-// Each bit of `marks` puts a ditto mark in one cell: first, in the middle or last on its line.
-test "no ditto marks lose a lodging, unless a pair has only a line break between them" {
-  line_end = each("\n", "\r\n")
-  for marks in 0..1 << 12 {
-    cells = List.filled_by(12, at => if (marks >> at) % 2 == 1 { "\"" } else { "note" })
-    var text = ""
-    for at, (size, figure) in [("size", "last_year"), ("1", "10"), ("2", "20"), ("3", "30")] {
-      text.add("{cells[3 * at]},{size},{cells[3 * at + 1]},{figure},{cells[3 * at + 2]}{line_end}")
-    }
-
-    listed = read_list(text) catch _ {
-      expect marks != 0
-      continue
-    }
-
-    everyone = List.filled_by(3, at => Lodging { size: at + 1, figure: F64(10 * (at + 1)) })
-    expect listed == everyone or csv.rows(text, ',').any(row => row.has(line_end))
-  }
-}
-
-test "a cell is taken for ditto marks by its two ends, a comma and a line break" {
-  cell = each(",\n", "\n,", "\r,", ",\r", ",a\nb,", "\na,b\n", "\r\na,b\r\n", ",a\rb,")
-  expect read_list("size,last_year,note\n1,1,\"{cell}\"\n") fails :ditto_marks(2)
-}
-
-test "a cell that lacks any of those is read" {
-  cell = each("", ",", "\n", ",a,", "\r\na\r\n", "a,\n", ",\na", " \na,", "\na, ")
-  expect read_list("size,last_year,note\n1,1,\"{cell}\"\n").size == 1
-}
-
-test "ditto marks are named before the faults that they cause, with the line where the row starts" {
-  expect read_list("\nsize,\",a\n1,\",b\n") fails :ditto_marks(2)
-  expect read_list("size,last_year\n\",10\n\",20\n") fails :ditto_marks(2)
-  expect read_list(
-    "size,last_year,a,b\n1,1,\"x\ny\",\n\n2,2,\"x\ny\",\"\n3,3,\",z\n"
-  ) fails :ditto_marks(5)
 }

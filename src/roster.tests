@@ -1,8 +1,7 @@
-import ./columns { Columns }
+import ./samples { read_list }
 
 fn read_roster(bytes: [u8], id_column: Str = "name") -> Roster {
-  listing = lodgings.parse(bytes.utf8_lossy(), Columns { size: "size", figure: "last_year" })
-  Roster.parse(bytes, id_column, listing.lodgings)
+  Roster.parse(bytes, id_column, read_list(bytes.utf8_lossy()))
 }
 
 // Reads a list that has these cells in its column of names.

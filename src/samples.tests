@@ -1,5 +1,6 @@
-// Surveys for the other tests.
-import ./lodgings { Lodging }
+// Lists and surveys for the other tests.
+import ./columns { Columns }
+import ./lodgings { Listing, Lodging }
 import ./survey { Survey }
 
 // What a list's figures are counted in. In any unit but the first, they have decimals.
@@ -11,6 +12,12 @@ pub table Unit | divisor: F64 {
 }
 
 pub fn Unit.figure(self, amount: Int) -> F64 { F64(amount) / @divisor }
+
+pub fn read_listing(text: Str, fill_blanks: Bool = false) -> Listing {
+  lodgings.parse(text, Columns { size: "size", figure: "last_year" }, fill_blanks)
+}
+
+pub fn read_list(text: Str) -> List<Lodging> { read_listing(text).lodgings }
 
 pub fn survey_of(rows: [(Int, Int)], budget: Int, bands: Int, unit: Unit = :ones) -> Survey {
   lodgings = rows.map(((size, amount)) => Lodging { size, figure: unit.figure(amount) })
