@@ -4,13 +4,15 @@ import cli
 import glue
 import io
 import system
+import ./blanks { BlankError }
 import ./columns { ColumnError, Columns }
 import ./comparison { Comparison }
 import ./design
 import ./draw
-import ./lodgings { ListError }
+import ./listing { Listing }
 import ./report
 import ./roster { NameError, Roster }
+import ./rows { RowError }
 import ./survey { Count, Survey }
 import ./warning { Warning }
 
@@ -43,13 +45,14 @@ const forgotten_seed = "--draw needs a seed after it, and a seed can't begin wit
 // The survey has every lodging that was parsed from the user's file, and the user's limits.
 spec fn is_requested(request: Survey, options: Options) -> Bool {
   is_the_list = any io.read(path, _) returned bytes {
-    path == options.file.path() and any lodgings.parse(text, columns, fill) returned listing {
-      text == bytes.utf8_lossy()
-        and columns.size == options.size_column
-        and columns.figure == options.figure_column
-        and fill == options.fill_blanks
-        and identical(request.lodgings, listing.lodgings)
-    }
+    path == options.file.path()
+      and any Listing.parse(text, columns, fill) returned listing {
+        text == bytes.utf8_lossy()
+          and columns.size == options.size_column
+          and columns.figure == options.figure_column
+          and fill == options.fill_blanks
+          and identical(request.lodgings, listing.lodgings)
+      }
   }
 
   is_the_list
@@ -88,7 +91,7 @@ claim before io.write_stdout(output) {
     any Comparison.of(request, _) returned designs {
       is_requested(request, options)
         and if options.draw is none {
-          any lodgings.parse(_, _, _) returned listing {
+          any Listing.parse(_, _, _) returned listing {
             warnings = warning.all_for(request, listing.may_mark_thousands, designs.new_design)
             output == report.text(request, designs, warnings).bytes
           }
@@ -108,7 +111,7 @@ claim before draw.picks(_, _, _) {
 
 // Every warning for the list and the new design has gone to standard error by then.
 claim before io.write_stdout(_) {
-  any lodgings.parse(_, _, _) returned listing {
+  any Listing.parse(_, _, _) returned listing {
     any Comparison.of(request, _) returned designs {
       every found in warning.all_for(request, listing.may_mark_thousands, designs.new_design) {
         io.print_error("size-bands: {found.message()}") called
@@ -146,10 +149,11 @@ fn read_survey(bytes: [u8], options: Options) -> (Survey, Bool) {
   // A spreadsheet may save names in another encoding. That does no harm, as only numbers are read.
   text = bytes.utf8_lossy()
   columns = Columns { size: options.size_column, figure: options.figure_column }
-  listing = lodgings.parse(text, columns, options.fill_blanks) catch e {
+  listing = Listing.parse(text, columns, options.fill_blanks) catch e {
     fail Failure.bad_input(match e {
       ColumnError(error) => error.message()
-      ListError(error) => error.message()
+      RowError(error) => error.message()
+      BlankError(error) => error.message()
     })
   }
 

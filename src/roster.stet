@@ -32,7 +32,7 @@ const byte_order_mark = "\u{feff}"
 const name_padding = ascii_set(" \t")
 const needs_quotes = ascii_set(",\"\r\n")
 
-// Reads a list for the second time. `listed` is what `lodgings.parse` found in the same bytes.
+// Reads a list for the second time. `listed` is what `Listing.parse` found in the same bytes.
 pub fn Roster.parse(bytes: [u8], id_column: Str, listed: [Lodging]) -> Roster {
   claim if succeeds { matches_lodgings(result.entries, listed) }
   claim if succeeds { result.entries.all_distinct(entry => entry.name) }

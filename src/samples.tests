@@ -1,6 +1,7 @@
 // Lists and surveys for the other tests.
 import ./columns { Columns }
-import ./lodgings { Listing, Lodging }
+import ./listing { Listing }
+import ./lodgings { Lodging }
 import ./survey { Survey }
 
 // What a list's figures are counted in. In any unit but the first, they have decimals.
@@ -14,7 +15,7 @@ pub table Unit | divisor: F64 {
 pub fn Unit.figure(self, amount: Int) -> F64 { F64(amount) / @divisor }
 
 pub fn read_listing(text: Str, fill_blanks: Bool = false) -> Listing {
-  lodgings.parse(text, Columns { size: "size", figure: "last_year" }, fill_blanks)
+  Listing.parse(text, Columns { size: "size", figure: "last_year" }, fill_blanks)
 }
 
 pub fn read_list(text: Str) -> List<Lodging> { read_listing(text).lodgings }
