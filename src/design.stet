@@ -9,15 +9,20 @@ pub type Design { pub readonly bands: List<Band>, pub readonly error: StandardEr
 
 pub data BrokenRule {}
 
+// Claims say `is_in` and the code says `Band.has_size`, so that one slip can't change both.
+pub spec fn is_in(size: Size, band: Band) -> Bool { band.smallest <= size <= band.largest }
+
+pub fn Band.has_size(self, size: Size) -> Bool { @smallest <= size <= @largest }
+
 // The rules that every design has to follow. Membership goes by size alone, so lodgings of equal
 // size are always together.
 pub spec fn follows_rules(bands: [Band], survey: Survey) -> Bool {
   is_partition = every lodging in survey.lodgings {
-    bands.count(band => band.smallest <= lodging.size <= band.largest) == 1
+    bands.count(band => is_in(lodging.size, band)) == 1
   }
 
   samples_fit = every band in bands {
-    band.members == survey.lodgings.count(lodging => band.smallest <= lodging.size <= band.largest)
+    band.members == survey.lodgings.count(lodging => is_in(lodging.size, band))
       and 1 <= band.sample <= band.members
   }
 
@@ -36,7 +41,7 @@ pub proof fn members_add_up(bands: [Band], survey: Survey) {
   sum_by_rows_or_columns(
     bands,
     survey.lodgings,
-    (band, lodging) => if band.smallest <= lodging.size <= band.largest { 1 } else { 0 },
+    (band, lodging) => if is_in(lodging.size, band) { 1 } else { 0 },
     band => band.members,
     _ => 1,
   )
@@ -89,23 +94,21 @@ fn lay_out(survey: Survey, quotas: [Quota]) -> List<Band> {
   // The claim about what's refused calls this too, so a slip here would otherwise get past it.
   claim matches_quotas(result, quotas)
   claim every band in result {
-    band.members == survey.lodgings.count(lodging => band.smallest <= lodging.size <= band.largest)
+    band.members == survey.lodgings.count(lodging => is_in(lodging.size, band))
   }
 
   List.filled_by(quotas.size, at => {
     smallest = if at == 0 { 0 } else { quotas[at - 1].largest + 1 }
     Quota { largest, sample } = quotas[at]
-    members = survey.lodgings.count(lodging => smallest <= lodging.size <= largest)
-    Band { smallest, largest, members, sample }
+    band = Band { smallest, largest, members: 0, sample }
+    Band { ..band, members: survey.lodgings.count(lodging => band.has_size(lodging.size)) }
   })
 }
 
 fn is_valid(bands: [Band], survey: Survey) -> Bool {
   bands.size <= survey.max_bands
     and bands.all(band => 1 <= band.sample <= band.members)
-    and survey.lodgings.all(lodging => {
-      bands.count(band => band.smallest <= lodging.size <= band.largest) == 1
-    })
+    and survey.lodgings.all(lodging => bands.count(band => band.has_size(lodging.size)) == 1)
     and bands.sum(band => band.sample) == survey.budget
 }
 

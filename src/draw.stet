@@ -1,6 +1,6 @@
 // Ranks each band's lodgings by lot, so that anyone with the seed can check who is surveyed.
 import sha256
-import ./design { Band, follows_rules }
+import ./design { Band, follows_rules, is_in }
 import ./roster { Entry, Roster, draw_headings, matches_lodgings }
 import ./survey { Survey }
 
@@ -10,12 +10,12 @@ pub type Status = survey(Weight) | reserve
 // Bands and ranks count from 1.
 pub data Pick { entry: Entry, band: Size, rank: Size, status: Status }
 
-spec fn is_in(entry: Entry, band: Band) -> Bool { band.smallest <= entry.size <= band.largest }
-
 // The bands share out the entries, and have enough of them for their samples.
 pub spec fn can_draw(entries: [Entry], bands: [Band]) -> Bool {
-  (every entry in entries { bands.count(band => is_in(entry, band)) == 1 })
-    and every band in bands { band.sample <= entries.count(entry => is_in(entry, band)) }
+  (every entry in entries { bands.count(band => is_in(entry.size, band)) == 1 })
+    and every band in bands {
+      band.sample <= entries.count(entry => is_in(entry.size, band))
+    }
 }
 
 // A design that follows the rules can be drawn from the same list's entries.
@@ -29,7 +29,7 @@ pub proof fn design_can_be_drawn(entries: [Entry], bands: [Band], survey: Survey
 pub spec fn is_true_to_design(drawn: [Pick], entries: [Entry], bands: [Band]) -> Bool {
   is_permutation(drawn.map(pick => pick.entry), entries)
     and (every pick in drawn {
-      1 <= pick.band <= bands.size and is_in(pick.entry, bands[pick.band - 1])
+      1 <= pick.band <= bands.size and is_in(pick.entry.size, bands[pick.band - 1])
     })
     and (every at, band in bands {
       drawn.count(pick => pick.band == at + 1 and pick.status is :survey(_)) == band.sample
@@ -118,11 +118,11 @@ fn by_band(entries: [Entry], bands: [Band], seed: ProofOnly<List<u8>>) -> List<P
   for at, band in bands {
     invariant every entry: Entry {
       drawn.map(pick => pick.entry).count_of(entry)
-        == entries.count_of(entry) * bands[..at].count(done => is_in(entry, done))
+        == entries.count_of(entry) * bands[..at].count(done => is_in(entry.size, done))
     }
 
     invariant every pick in drawn {
-      1 <= pick.band <= at and is_in(pick.entry, bands[pick.band - 1])
+      1 <= pick.band <= at and is_in(pick.entry.size, bands[pick.band - 1])
     }
 
     invariant if can_draw(entries, bands) {
@@ -146,11 +146,11 @@ fn band_picks(entries: [Entry], band: Band, number: Size, seed: ProofOnly<List<u
   claim if has_rising_lots(entries, seed) { is_ranked(result, seed) }
 
   claim every pick in result { has_right_status(pick, band) }
-  claim result.map(pick => pick.entry) == entries.filter(entry => is_in(entry, band))
-  claim every pick in result { pick.band == number and is_in(pick.entry, band) }
+  claim result.map(pick => pick.entry) == entries.filter(entry => is_in(entry.size, band))
+  claim every pick in result { pick.band == number and is_in(pick.entry.size, band) }
   claim result.count(pick => pick.status is :survey(_)) == min(band.sample, result.size)
 
-  members = entries.filter(entry => band.smallest <= entry.size <= band.largest)
+  members = entries.filter(entry => band.has_size(entry.size))
   var drawn = List<Pick>()
 
   for place, entry in members {
