@@ -1,6 +1,7 @@
 // The old design and the new one, for the same survey.
 import ./design {
-  BrokenRule, Design, follows_rules, has_legacy_error, is_legacy_choice, matches_quotas,
+  BrokenRule, Design, all_meet_minimum, follows_rules, has_legacy_error, is_legacy_choice,
+  matches_quotas,
 }
 import ./search
 import ./survey { Survey }
@@ -26,7 +27,7 @@ pub fn Comparison.of(survey: Survey, max_steps: Size = search.default_steps) -> 
 
   // A band only goes short of the minimum if the search's design would be worse than the old one.
   claim if succeeds {
-    (every band in result.new_design.bands { band.sample >= min(survey.min_sample, band.members) })
+    all_meet_minimum(result.new_design.bands, survey.min_sample)
       or (identical(result.new_design, result.old_design)
         and any Design.of(_, _) returned found { found.error > result.old_design.error })
   }
@@ -41,11 +42,11 @@ pub fn Comparison.of(survey: Survey, max_steps: Size = search.default_steps) -> 
         and any Design.of(_, _) returned found {
           is_better = found.error < result.old_design.error
             or (found.error == result.old_design.error
-              and not result.old_design.meets_minimum(survey.min_sample))
+              and not all_meet_minimum(result.old_design.bands, survey.min_sample))
 
           matches_quotas(found.bands, proposal.quotas)
             and has_legacy_error(found, survey)
-            and found.meets_minimum(survey.min_sample)
+            and all_meet_minimum(found.bands, survey.min_sample)
             and identical(result.new_design, if is_better { found } else { result.old_design })
         }
     }
@@ -55,9 +56,7 @@ pub fn Comparison.of(survey: Survey, max_steps: Size = search.default_steps) -> 
   // minimum.
   claim if fails BrokenRule(_) {
     Design.of failed _
-      or any Design.of(_, _) returned found {
-        any band in found.bands { band.sample < min(survey.min_sample, band.members) }
-      }
+      or any Design.of(_, _) returned found { not all_meet_minimum(found.bands, survey.min_sample) }
   }
 
   old_design = Design.equal_bands(survey)

@@ -112,7 +112,13 @@ fn is_valid(bands: [Band], survey: Survey) -> Bool {
     and bands.sum(band => band.sample) == survey.budget
 }
 
-// Only the new design is held to a minimum, so it isn't one of the rules above.
+// Only the new design is held to a minimum, so it isn't one of the rules above. A band with fewer
+// lodgings than the minimum meets it by being surveyed in full.
+pub spec fn all_meet_minimum(bands: [Band], min_sample: Int) -> Bool {
+  every band in bands { band.sample >= min(min_sample, band.members) }
+}
+
+// This is the code's own test, which the claims check against `all_meet_minimum`.
 pub fn Design.meets_minimum(self, min_sample: Int) -> Bool {
   @bands.all(band => band.sample >= min_sample or band.sample == band.members)
 }

@@ -7,7 +7,7 @@ import system
 import ./blanks { BlankError }
 import ./columns { ColumnError, Columns }
 import ./comparison { Comparison }
-import ./design
+import ./design { all_meet_minimum }
 import ./draw
 import ./listing { Listing }
 import ./report
@@ -120,26 +120,15 @@ claim before io.write_stdout(_) {
   }
 }
 
-// Nobody gets a band that's short of their minimum without being warned.
-claim before io.write_stdout(_) {
-  any cli.read<Options>(_, _, _, _, _) returned options {
-    any Comparison.of(_, _) returned designs {
-      (every band in designs.new_design.bands {
-        band.sample >= min(options.min_sample, band.members)
-      }) or io.print_error("size-bands: {Warning.missed_minimum.message()}") called
-    }
-  }
-}
-
-// A report may be saved and read by itself, so its own last line has that warning too.
+// Nobody gets a band that's short of their minimum without being warned. A report may be saved and
+// read by itself, so its own last line has that warning too.
 claim before io.write_stdout(output) {
   any cli.read<Options>(_, _, _, _, _) returned options {
     any Comparison.of(_, _) returned designs {
-      (every band in designs.new_design.bands {
-        band.sample >= min(options.min_sample, band.members)
-      })
-        or options.draw is not none
-        or output.ends_with("{Warning.missed_minimum.message()}\n")
+      if not all_meet_minimum(designs.new_design.bands, options.min_sample) {
+        io.print_error("size-bands: {Warning.missed_minimum.message()}") called
+          and if options.draw is none { output.ends_with("{Warning.missed_minimum.message()}\n") }
+      }
     }
   }
 }

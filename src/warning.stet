@@ -1,6 +1,6 @@
 // What the user should check before relying on a report or a draw. Warnings are worked out once the
 // designs have been chosen, and change nothing in them.
-import ./design { Design, follows_rules }
+import ./design { Design, all_meet_minimum, follows_rules }
 import ./lodgings { Lodging }
 import ./survey { Survey }
 
@@ -33,8 +33,7 @@ pub fn all_for(survey: Survey, may_mark_thousands: Bool, new_design: Design) -> 
   }
 
   claim if follows_rules(new_design.bands, survey) {
-    result.has(:missed_minimum)
-      == any band in new_design.bands { band.sample < min(survey.min_sample, band.members) }
+    result.has(:missed_minimum) != all_meet_minimum(new_design.bands, survey.min_sample)
   }
 
   var warnings = List<Warning>()
