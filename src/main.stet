@@ -6,6 +6,7 @@ import io
 import system
 import ./blanks { BlankError }
 import ./columns { ColumnError, Columns }
+import ./command_line { BadOption, Options }
 import ./comparison { Comparison }
 import ./design { all_meet_minimum }
 import ./draw
@@ -13,34 +14,11 @@ import ./listing { Listing }
 import ./report
 import ./roster { NameError, Roster }
 import ./rows { RowError }
-import ./survey { Count, Survey }
+import ./survey { Survey }
 import ./warning { Warning }
-
-// Chooses size bands and sample counts for a hotel survey, from a CSV list of lodgings.
-data Options {
-  file: cli.File,
-  budget: Count,                      // how many lodgings can be surveyed
-  bands: Count = 4,                   // the most bands to use
-  min_sample: Count = 1,              // the fewest to survey in a new band, or all that it has
-  size_column: Text = "size",         // the column that has each lodging's size
-  figure_column: Text = "last_year",  // the column that has last year's figure
-  fill_blanks: Bool,                  // estimate each blank figure from the lodging's size
-  draw: cli.AnyText?,                 // print the list with this year's sample, not the report
-  id_column: Text = "name",           // the column that has each lodging's name, for a draw
-}
-
-Options is cli.Cli {
-  file as "FILE",
-  size_column as "--size-column NAME",
-  figure_column as "--figure-column NAME",
-  draw as "--draw SEED",
-  id_column as "--id-column NAME"
-}
 
 // The ways that a run can fail. Each one holds the message for the user.
 type Failure = bad_input(Text) | no_design(Text) | write_failed(Text)
-
-const forgotten_seed = "--draw needs a seed after it, and a seed can't begin with two dashes"
 
 // The survey has every lodging that was parsed from the user's file, and the user's limits.
 spec fn is_requested(request: Survey, options: Options) -> Bool {
@@ -135,7 +113,8 @@ claim before io.write_stdout(output) {
 
 // Also returns whether the figures' points may mark thousands, which no design depends on.
 fn read_survey(bytes: [u8], options: Options) -> (Survey, Bool) {
-  // A spreadsheet may save names in another encoding. That does no harm, as only numbers are read.
+  // A spreadsheet may save the list in another encoding. Its numbers and separators are ASCII, so
+  // they come through, and a draw reads its names and cells from the bytes themselves.
   text = bytes.utf8_lossy()
   columns = Columns { size: options.size_column, figure: options.figure_column }
   listing = Listing.parse(text, columns, options.fill_blanks) catch e {
@@ -189,24 +168,7 @@ fn print_draw(roster: Roster, designs: Comparison, seed: cli.AnyText) {
   write_output(draw.csv(roster, drawn))
 }
 
-fn looks_like_option(word: Str) -> Bool { word.starts_with("--") }
-
 fn run(options: Options) {
-  // As a `where` on Options, these would keep stet from seeing that only FILE is read.
-  if options.draw?.text() == "" {
-    fail Failure.bad_input("--draw needs a seed that isn't empty")
-  }
-
-  if options.draw is some(seed) and looks_like_option(seed.text()) {
-    fail Failure.bad_input(forgotten_seed)
-  }
-
-  if options.min_sample > options.budget {
-    fail Failure.bad_input(
-      "--min-sample is {options.min_sample}, but the budget is only {options.budget}"
-    )
-  }
-
   bytes = io.read(options.file.path()) catch e { fail Failure.bad_input("{e}") }
   (request, may_mark_thousands) = read_survey(bytes, options)
   if options.draw is some(seed) {
@@ -229,18 +191,6 @@ fn report_error(exit_code: u8, message: Str) -> u8 {
   io.report(exit_code, "size-bands: {system.unquoted_line(message)}")
 }
 
-// In `--draw --bands 3`, cli takes --bands for the seed, and would blame the 3 that's left over.
-fn report_bad_options(error: cli.Error) -> u8 {
-  words = Env.args()
-  for at in 1..words.size {
-    if words[at - 1] == "--draw" and looks_like_option(words[at]) {
-      return report_error(2, forgotten_seed)
-    }
-  }
-
-  cli.report(error)
-}
-
 fn main() -> u8 {
   // Unless it only showed the help, a run that exits with 0 has written its report or its draw.
   claim if result == 0 { cli.read<Options> failed _ or io.write_stdout returned _ }
@@ -248,7 +198,13 @@ fn main() -> u8 {
   // A refusal prints no part of either.
   claim if result == 2 { io.write_stdout never called }
 
-  options = cli.read<Options>("size-bands") catch e { return report_bad_options(e) }
+  options = command_line.read_options() catch e {
+    return match e {
+      cli.Error(error) => cli.report(error)
+      BadOption(error) => report_error(2, error.message())
+    }
+  }
+
   run(options) catch failure {
     return match failure {
       :no_design(message) => report_error(1, message)

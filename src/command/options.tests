@@ -52,3 +52,11 @@ test "a forgotten seed is refused by name, whichever option comes next" with sce
     }
   }
 }
+
+test "the seed is checked first, then the minimum, and only then the list" with scenarios {
+  expect run_on("", "--budget 1 --min-sample 2 --draw ''")
+    == refusal("--draw needs a seed that isn't empty")
+  expect run_on("", "--budget 1 --min-sample 2 --draw --x") == refusal(forgotten_seed)
+  expect run_on("", "--budget 1 --min-sample 2 --draw x")
+    == refusal("--min-sample is 2, but the budget is only 1")
+}
