@@ -11,6 +11,7 @@ import ./comparison { Comparison }
 import ./design { all_meet_minimum }
 import ./draw
 import ./listing { Listing }
+import ./lodgings { Lodging }
 import ./report
 import ./roster { NameError, Roster }
 import ./rows { RowError }
@@ -19,6 +20,9 @@ import ./warning { Warning }
 
 // The ways that a run can fail. Each one holds the message for the user.
 type Failure = bad_input(Text) | no_design(Text) | write_failed(Text)
+
+// What goes to standard output.
+type Output = report | draw(roster: Roster, seed: List<u8>)
 
 // The survey has every lodging that was parsed from the user's file, and the user's limits.
 spec fn is_requested(request: Survey, options: Options) -> Bool {
@@ -61,6 +65,10 @@ spec fn is_draw(output: [u8], request: Survey, designs: Comparison, options: Opt
   }
 }
 
+spec fn was_printed(warning: Warning) -> Bool {
+  io.print_error("size-bands: {warning.message()}") called
+}
+
 // Apart from the help, all that's ever printed is the report or the draw that was asked for.
 claim never uses Stdout except [io.write_stdout, cli.read, cli.report]
 
@@ -70,8 +78,9 @@ claim before io.write_stdout(output) {
       is_requested(request, options)
         and if options.draw is none {
           any Listing.parse(_, _, _) returned listing {
-            warnings = warning.all_for(request, listing.may_mark_thousands, designs.new_design)
-            output == report.text(request, designs, warnings).bytes
+            warnings =
+              warning.about_list(listing) + warning.about_designs(designs, request.min_sample)
+            output == report.text(request, designs, warning.for_report(warnings)).bytes
           }
         } else {
           is_draw(output, request, designs, options)
@@ -87,12 +96,19 @@ claim before draw.picks(_, _, _) {
   }
 }
 
-// Every warning for the list and the new design has gone to standard error by then.
+// Every warning about the list has gone to standard error by then.
 claim before io.write_stdout(_) {
   any Listing.parse(_, _, _) returned listing {
+    every found in warning.about_list(listing) { was_printed(found) }
+  }
+}
+
+// So has every warning about the designs, apart from a report's early stop.
+claim before io.write_stdout(_) {
+  any cli.read<Options>(_, _, _, _, _) returned options {
     any Comparison.of(request, _) returned designs {
-      every found in warning.all_for(request, listing.may_mark_thousands, designs.new_design) {
-        io.print_error("size-bands: {found.message()}") called
+      every found in warning.about_designs(designs, request.min_sample) {
+        was_printed(found) or (found is :stopped_early and options.draw is none)
       }
     }
   }
@@ -104,34 +120,32 @@ claim before io.write_stdout(output) {
   any cli.read<Options>(_, _, _, _, _) returned options {
     any Comparison.of(_, _) returned designs {
       if not all_meet_minimum(designs.new_design.bands, options.min_sample) {
-        io.print_error("size-bands: {Warning.missed_minimum.message()}") called
+        was_printed(:missed_minimum)
           and if options.draw is none { output.ends_with("{Warning.missed_minimum.message()}\n") }
       }
     }
   }
 }
 
-// Also returns whether the figures' points may mark thousands, which no design depends on.
-fn read_survey(bytes: [u8], options: Options) -> (Survey, Bool) {
+fn read_listing(bytes: [u8], options: Options) -> Listing {
   // A spreadsheet may save the list in another encoding. Its numbers and separators are ASCII, so
   // they come through, and a draw reads its names and cells from the bytes themselves.
   text = bytes.utf8_lossy()
   columns = Columns { size: options.size_column, figure: options.figure_column }
-  listing = Listing.parse(text, columns, options.fill_blanks) catch e {
+  Listing.parse(text, columns, options.fill_blanks) catch e {
     fail Failure.bad_input(match e {
       ColumnError(error) => error.message()
       RowError(error) => error.message()
       BlankError(error) => error.message()
     })
   }
+}
 
-  count = listing.lodgings.size
-  request = Survey.of(take listing.lodgings, options.budget, options.bands, options.min_sample)
-    else fail Failure.bad_input(
-      "the budget is {options.budget}, but the list has {count.with_noun("lodging", "lodgings")}"
-    )
-
-  (request, listing.may_mark_thousands)
+fn survey_for(take listed: List<Lodging>, options: Options) -> Survey {
+  count = listed.size
+  Survey.of(listed, options.budget, options.bands, options.min_sample) else fail Failure.bad_input(
+    "the budget is {options.budget}, but the list has {count.with_noun("lodging", "lodgings")}"
+  )
 }
 
 fn read_roster(bytes: [u8], options: Options, request: Survey) -> Roster {
@@ -152,38 +166,51 @@ fn compare(request: Survey) -> Comparison {
   }
 }
 
-fn print_warnings(warnings: [Warning]) {
-  claim every warning in warnings { io.print_error("size-bands: {warning.message()}") called }
+fn print_warnings(warnings: [Warning], is_draw: Bool) {
+  claim every found in warnings {
+    was_printed(found) or (found is :stopped_early and not is_draw)
+  }
 
-  for warning in warnings { io.print_error("size-bands: {warning.message()}") }
+  for found in warning.for_stderr(warnings, is_draw) {
+    io.print_error("size-bands: {found.message()}")
+  }
 }
 
 fn write_output(output: [u8]) {
   io.write_stdout(output) catch e { fail Failure.write_failed("the output is incomplete: {e}") }
 }
 
-fn print_draw(roster: Roster, designs: Comparison, seed: cli.AnyText) {
-  if not designs.is_search_complete { io.print_error("size-bands: {report.stopped_early}") }
-  drawn = draw.picks(roster.entries, designs.new_design.bands, system.raw_name_bytes(seed.text()))
-  write_output(draw.csv(roster, drawn))
+fn print_results(wanted: Output, request: Survey, designs: Comparison, list_warnings: [Warning]) {
+  warnings = list_warnings + warning.about_designs(designs, request.min_sample)
+  print_warnings(warnings, is_draw: wanted is not :report)
+  match wanted {
+    :report => write_output(report.text(request, designs, warning.for_report(warnings)))
+    :draw(roster, seed) => {
+      proof draw.design_can_be_drawn(roster.entries, designs.new_design.bands, request)
+      write_output(draw.csv(roster, draw.picks(roster.entries, designs.new_design.bands, seed)))
+    }
+  }
 }
 
 fn run(options: Options) {
   bytes = io.read(options.file.path()) catch e { fail Failure.bad_input("{e}") }
-  (request, may_mark_thousands) = read_survey(bytes, options)
-  if options.draw is some(seed) {
-    // The names are checked first, since the search can be slow.
-    roster = read_roster(bytes, options, request)
-    designs = compare(request)
-    print_warnings(warning.all_for(request, may_mark_thousands, designs.new_design))
-    proof draw.design_can_be_drawn(roster.entries, designs.new_design.bands, request)
-    print_draw(roster, designs, seed)
+  listing = read_listing(bytes, options)
+  list_warnings = warning.about_list(listing)
+  request = survey_for(take listing.lodgings, options)
+
+  // A draw's names are checked first, since the search can be slow.
+  wanted: Output = if options.draw is some(seed) {
+    :draw(read_roster(bytes, options, request), system.raw_name_bytes(seed.text()))
   } else {
-    designs = compare(request)
-    warnings = warning.all_for(request, may_mark_thousands, designs.new_design)
-    print_warnings(warnings)
-    write_output(report.text(request, designs, warnings))
+    :report
   }
+
+  // This ties a draw to the file, for the claims above.
+  prove if wanted is :draw(roster, _) {
+    any Roster.parse(_, _, _) returned parsed { identical(parsed, roster) }
+  }
+
+  print_results(wanted, request, compare(request), list_warnings)
 }
 
 // Prints the message on standard error, with any control characters escaped, and returns the code.

@@ -4,16 +4,24 @@ import server/scenarios { CommandResult, run_command, start_command }
 import ./legacy { Legacy, Quota }
 import ./samples { regular_survey }
 import ./command/lists { guesthouses_and_resorts }
-import ./command/messages { as_stderr, early_stop_warning }
+import ./command/messages { as_stderr, early_stop_warning, points_warning }
 import ./command/tool { run_on, with_list }
 
 // A search that runs out of steps takes main half a minute, so this gives it none.
-fn draw_after_short_search() -> u8 {
-  request = regular_survey()
-  entries = List.filled_by(60, at => roster.Entry { size: at, name: "{at}".bytes, cells: [] })
-  designs = Comparison.of(request, max_steps: 0) catch _ { return 1 }
-  print_draw(Roster { headings: [], entries }, designs, cli.AnyText("2027")) catch _ { return 1 }
-  0
+fn run_with_short_search(wanted: Output, list_warnings: [Warning]) -> CommandResult {
+  var outcome = CommandResult {}
+  scenarios.run(
+    () => {
+      request = regular_survey()
+      designs = Comparison.of(request, max_steps: 0) catch _ { return 1 }
+      print_results(wanted, request, designs, list_warnings) catch _ { return 1 }
+      0
+    },
+    autostart: false,
+    scene: () => { outcome = run_command("") },
+  )
+
+  outcome
 }
 
 test "nothing is printed if a design breaks a rule" with scenarios {
@@ -44,9 +52,19 @@ test "a report or a draw that can't be written is a failure" with scenarios {
 }
 
 test "a draw warns on standard error if the search stopped early" with scenarios {
-  scenarios.run(draw_after_short_search, autostart: false, scene: () => {
-    drawn = run_command("")
-    expect drawn.exit_code == 0 and drawn.stdout.lines().size == 61
-    expect drawn.stderr == as_stderr(early_stop_warning)
-  })
+  entries = List.filled_by(60, at => roster.Entry { size: at, name: "{at}".bytes, cells: [] })
+  wanted = Output.draw(Roster { headings: [], entries }, "2027".bytes)
+  drawn = run_with_short_search(wanted, [])
+  expect drawn.exit_code == 0 and drawn.stdout.lines().size == 61
+  expect drawn.stderr == as_stderr(early_stop_warning)
+  expect run_with_short_search(wanted, [:thousands_points]) == CommandResult {
+    stdout: drawn.stdout,
+    stderr: as_stderr(points_warning + early_stop_warning),
+  }
+}
+
+test "a report's early stop follows its verdict, and doesn't go to standard error" with scenarios {
+  outcome = run_with_short_search(:report, [:thousands_points])
+  expect outcome.exit_code == 0 and outcome.stderr == as_stderr(points_warning)
+  expect outcome.stdout.ends_with("the old design stands.\n" + early_stop_warning + points_warning)
 }

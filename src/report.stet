@@ -6,17 +6,13 @@ import ./lodgings
 import ./survey { Survey }
 import ./warning { Warning }
 
-pub const stopped_early =
-  "Too many designs were nearly tied to try them all, so a better one may exist."
-
 pub fn text(survey: Survey, designs: Comparison, warnings: [Warning]) -> Text {
   claim if warnings.last() is some(warning) { result.ends_with("{warning.message()}\n") }
 
   total = lodgings.total(survey.lodgings.map(lodging => lodging.figure))
   old_design = section("Old design: equal bands, proportional samples", designs.old_design, total)
   new_design = section("New design: bands and samples chosen together", designs.new_design, total)
-  caveat = if designs.is_search_complete { "" } else { "{stopped_early}\n" }
-  [heading(survey, total), old_design, new_design, verdict(designs) + caveat].join("\n")
+  [heading(survey, total), old_design, new_design, verdict(designs)].join("\n")
     + warnings.map(warning => "{warning.message()}\n").join("")
 }
 

@@ -28,11 +28,16 @@ test "the old design isn't said to stand if it lost a tie, even with no error" {
     == "The new design's error is 0.00% lower.\n"
 }
 
+fn text_with(list_warnings: [Warning], survey: Survey, designs: Comparison) -> Text {
+  warnings = list_warnings + warning.about_designs(designs, survey.min_sample)
+  text(survey, designs, warning.for_report(warnings))
+}
+
 test "the report says if the search stopped early" {
   survey = regular_survey()
   stopped = Comparison.of(survey, max_steps: 0)
-  expect text(survey, stopped, []).ends_with("a better one may exist.\n")
-  expect text(survey, stopped, [:thousands_points])
+  expect text_with([], survey, stopped).ends_with("a better one may exist.\n")
+  expect text_with([:thousands_points], survey, stopped)
     .ends_with("a better one may exist.\n{Warning.thousands_points.message()}\n")
-  expect text(survey, Comparison.of(survey), []).ends_with("% lower.\n")
+  expect text_with([], survey, Comparison.of(survey)).ends_with("% lower.\n")
 }

@@ -19,3 +19,11 @@ test totals_among {
 test "sizes that add up to more than an Int holds aren't taken for totals" {
   expect totals_among(List.filled(258, 1 << 56)) is none
 }
+
+test "an early stop is first in a report, and only a draw sends it to standard error" {
+  others: List<Warning> = [:thousands_points, :row_of_totals(9), :missed_minimum]
+  warnings = others + [:stopped_early]
+  expect for_report(warnings) == [Warning.stopped_early] + others
+  expect for_stderr(warnings, is_draw: false) == others
+  expect for_stderr(warnings, is_draw: true) == warnings
+}
