@@ -31,7 +31,7 @@ type Search {
 
 // Returns the plan with the least variance among those that are within the budget and meet the
 // costs' minimum. `known` is one of those.
-pub fn best_plan(
+pub fn least_variance_plan(
   groups: [Spread],
   costs: Costs,
   budget: Int,

@@ -14,7 +14,7 @@ test "the best plan is found from any price and a poor start" (case: SmallCase, 
 
   costs =
     Costs.at_price(groups, survey.max_bands, survey.min_sample, case.unit.figure(root).powi(2))
-  outcome = best_plan(groups, costs, survey.budget, one_band, 1_000_000)
+  outcome = least_variance_plan(groups, costs, survey.budget, one_band, 1_000_000)
   least = model.least_error(survey)
   expect outcome.is_complete()
   expect outcome.plan.samples <= survey.budget and outcome.plan.ends.size <= survey.max_bands

@@ -18,7 +18,7 @@ pub fn Plan.with_band(take self, end: Size, band: Spread, sample: Int) -> Plan {
 
 pub fn Plan.cost(self, price: F64) -> F64 { @variance + price * F64(@samples) }
 
-// `least[start][bands]` is the least cost of the groups from `start` on, in at most that many
+// `least[start][band_count]` is the least cost of the groups from `start` on, in at most that many
 // bands that all meet the minimum.
 pub type Costs {
   pub readonly price: F64,
@@ -56,7 +56,7 @@ fn lower_each(edit costs: [F64], first_band: F64, rest: [F64]) {
   }
 }
 
-pub fn Costs.of_rest(self, start: Size, bands: Size) -> F64 { @least[start][bands] }
+pub fn Costs.of_rest(self, start: Size, band_count: Size) -> F64 { @least[start][band_count] }
 
 pub fn Costs.cheapest_plan(self, groups: [Spread]) -> Plan {
   var plan = Plan {}, start = 0

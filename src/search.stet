@@ -49,7 +49,8 @@ fn propose_for_sorted(
   max_steps: Size,
 ) -> Proposal {
   (sizes, groups) = group_by_size(lodgings)
-  outcome = best_plan(groups, min(max_bands, groups.size), budget, min_sample, max_steps)
+  draft = Draft.of(groups, min(max_bands, groups.size), budget, min_sample)
+  outcome = draft.fewest_bands_that_tie(draft.least_variance(max_steps))
   ends = outcome.plan.ends
   samples = allocate(bands_of(groups, ends), budget, min_sample)
   quotas =
@@ -87,7 +88,7 @@ fn bands_of(groups: [Spread], ends: [Size]) -> List<Spread> {
 
 // Returns the best plan that has these boundaries and spends the budget, or none if that's too
 // small for them all to meet the minimum.
-fn spending(groups: [Spread], ends: [Size], budget: Int, min_sample: Int) -> Plan? {
+fn plan_for_ends(groups: [Spread], ends: [Size], budget: Int, min_sample: Int) -> Plan? {
   bands = bands_of(groups, ends)
   if least_budget(bands, min_sample) > budget { return none }
 
@@ -99,47 +100,15 @@ fn spending(groups: [Spread], ends: [Size], budget: Int, min_sample: Int) -> Pla
   plan
 }
 
-// Returns the plan with the least variance, and of those that tie, one with the fewest bands.
-fn best_plan(
-  groups: [Spread],
-  max_bands: Size,
-  budget: Int,
-  min_sample: Int,
-  max_steps: Size,
-) -> Outcome {
-  draft = Draft.of(groups, max_bands, budget, min_sample)
-  var outcome = draft.finish(max_steps)
-  tied_variance = outcome.plan.variance * (1.0 + exact.tolerance)
-
-  // Allowing more bands never hurts, so a binary search finds the fewest that tie. It starts with
-  // just one band fewer, since the first draft usually rules that out, and then it's done.
-  var too_few = 0, bands = outcome.plan.ends.size - 1
-  while outcome.is_complete() and too_few + 1 < outcome.plan.ends.size {
-    if not draft.rules_out(bands, tied_variance) {
-      simpler = Draft.of(groups, bands, budget, min_sample)
-      if not simpler.rules_out(bands, tied_variance) {
-        Outcome { plan, steps_left } = simpler.finish(outcome.steps_left)
-        outcome.steps_left = steps_left
-        if plan.variance <= tied_variance { outcome.plan = plan }
-      }
-    }
-
-    if bands < outcome.plan.ends.size { too_few = bands }
-    bands = (too_few + outcome.plan.ends.size) / 2
-  }
-
-  outcome
-}
-
 // A plan within the budget that's nearly the best, and the costs at the price that found it. A plan
 // with no variance can't be beaten, and needs no costs.
-type Draft { groups: [Spread], budget: Int, plan: Plan, costs: Costs? = none }
+type Draft { groups: [Spread], budget: Int, min_sample: Int, plan: Plan, costs: Costs? = none }
 
 fn Draft.of(groups: [Spread], max_bands: Size, budget: Int, min_sample: Int) -> Draft {
   everyone = merged(groups)
   var under = Plan {}.with_band(groups.size, everyone, min_sample)
   var over = Plan {}.with_band(groups.size, everyone, everyone.members)
-  if budget == everyone.members { return Draft { groups, budget, plan: over } }
+  if budget == everyone.members { return Draft { groups, budget, min_sample, plan: over } }
 
   // `under` is within the budget, and `over` isn't. At the price where they cost the same, any
   // cheaper plan lies between them, and replaces one of them.
@@ -150,24 +119,57 @@ fn Draft.of(groups: [Spread], max_bands: Size, budget: Int, min_sample: Int) -> 
     costs = Costs.at_price(groups, max_bands, min_sample, price)
     cheapest = costs.cheapest_plan(groups)
     if not (under.samples < cheapest.samples < over.samples) {
-      plans = [under, over].filter_map(plan => spending(groups, plan.ends, budget, min_sample))
+      plans = [under, over].filter_map(plan => plan_for_ends(groups, plan.ends, budget, min_sample))
       plan = plans.min_by(plan => plan.variance) else panic("`under` is within the budget")
-      return Draft { groups, budget, plan, costs }
+      return Draft { groups, budget, min_sample, plan, costs }
     }
 
     if cheapest.samples <= budget { under = cheapest } else { over = cheapest }
   }
 
-  Draft { groups, budget, plan: under }
+  Draft { groups, budget, min_sample, plan: under }
 }
 
-// True if the costs show that no plan within the budget gets down to this variance with this many
-// bands. One that did would cost less than the cheapest.
-fn Draft.rules_out(self, bands: Size, variance: F64) -> Bool {
-  @costs is some(costs) and costs.of_rest(0, bands) > variance + costs.price * F64(@budget)
-}
-
-fn Draft.finish(self, max_steps: Size) -> Outcome {
+// Returns the plan with the least variance, however many of the allowed bands it takes.
+fn Draft.least_variance(self, max_steps: Size) -> Outcome {
   costs = @costs else return Outcome { plan: @plan, steps_left: max_steps }
-  exact.best_plan(@groups, costs, @budget, @plan, max_steps)
+  exact.least_variance_plan(@groups, costs, @budget, @plan, max_steps)
+}
+
+// Of the plans that tie with the least variance, returns one with the fewest bands.
+fn Draft.fewest_bands_that_tie(self, take least: Outcome) -> Outcome {
+  tied_variance = least.plan.variance * (1.0 + exact.tolerance)
+
+  // Allowing more bands never hurts, so this is a binary search. It starts with just one band
+  // fewer, since the draft usually rules that out, and then it's done.
+  var outcome = least, too_few = 0, max_bands = outcome.plan.ends.size - 1
+  while outcome.is_complete() and too_few + 1 < outcome.plan.ends.size {
+    match @find_tie(max_bands, tied_variance, edit outcome.steps_left) {
+      some(plan) => outcome.plan = plan
+      none => too_few = max_bands
+    }
+
+    max_bands = (too_few + outcome.plan.ends.size) / 2
+  }
+
+  outcome
+}
+
+// Looks for a plan with at most this many bands that gets down to this variance. The quicker ways
+// to rule one out come first.
+fn Draft.find_tie(self, max_bands: Size, variance: F64, edit steps_left: Int) -> Plan? {
+  if @rules_out(max_bands, variance) { return none }
+
+  simpler = Draft.of(@groups, max_bands, @budget, @min_sample)
+  if simpler.rules_out(max_bands, variance) { return none }
+
+  outcome = simpler.least_variance(steps_left)
+  steps_left = outcome.steps_left
+  if outcome.plan.variance <= variance { outcome.plan } else { none }
+}
+
+// True if the costs show that no plan within the budget gets down to this variance with at most
+// this many bands. One that did would cost less than the cheapest.
+fn Draft.rules_out(self, max_bands: Size, variance: F64) -> Bool {
+  @costs is some(costs) and costs.of_rest(0, max_bands) > variance + costs.price * F64(@budget)
 }
