@@ -10,9 +10,9 @@
    design.
 4. The new design's calculated error is never worse than the old design's, to its last digit. The
    search's design replaces the old one if it has less error, or if they tie and the old one misses
-   the minimum. Otherwise the old one stands. The last digit decides, so rounding can settle a choice
-   between equally good designs. A replacement that gains nothing, or only by rounding, is reported
-   as "0.00% lower", even if both errors are 0.
+   the minimum. Otherwise the old one stands. The last digit decides, so rounding can settle a
+   choice between equally good designs. A replacement that gains nothing, or only by rounding, is
+   reported as "0.00% lower", even if both errors are 0.
 5. Every band of the new design meets the minimum: its sample is at least `--min-sample`, or all of
    its lodgings. The one exception is an old design that stands by rule 4. Then there's a warning,
    and a report has it too.
