@@ -19,7 +19,8 @@ pub const early_stop_warning =
   "Too many designs were nearly tied to try them all, so a better one may exist.\n"
 
 pub fn totals_warning(size: Int) -> Text {
-  "The row of size {size.with_commas()} may be a row of totals, as the other sizes add up to that.\n"
+  "The row of size {size.with_commas()} may be a row of totals, "
+    + "as the other sizes add up to that.\n"
 }
 
 // The warnings that a list's sizes call for: one of a row of totals, or none.
