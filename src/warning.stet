@@ -78,6 +78,8 @@ pub fn about_designs(designs: Comparison, min_sample: Int) -> List<Warning> {
 // A report ends with all of its warnings. An early stop comes first, since it qualifies the
 // report's verdict on the two designs, which is the line above.
 pub fn for_report(warnings: [Warning]) -> List<Warning> {
+  claim is_permutation(result, warnings)
+
   warnings.filter(warning => warning is :stopped_early)
     + warnings.filter(warning => warning is not :stopped_early)
 }
